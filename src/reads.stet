@@ -1,0 +1,44 @@
+// A read, and how a piece of one is written.
+
+pub data Read { name: [u8], letters: [u8], marks: [u8] } where letters.size == marks.size
+
+// The positions in a read from `start` up to, but not including, `end`.
+pub data Piece { start: Size, end: Size } where start <= end
+
+pub fn Piece.size(self) -> Size { @end - @start }
+
+// Appends a piece of the read as four lines, without wrapping.
+pub fn Read.write(self, piece: Piece, edit output: List<u8>) {
+  require piece.end <= @letters.size
+  claim output == old output + written(self, piece.start, piece.end)
+
+  output.push('@')
+  output.extend(@name)
+  output.push('\n')
+  output.extend(@letters[piece.start..piece.end])
+  output.extend("\n+\n")
+  output.extend(@marks[piece.start..piece.end])
+  output.push('\n')
+}
+
+// The text of an unbroken piece of a read: the same positions of its letters and of its marks.
+pub spec fn written(original: Read, start: Int, end: Int) -> [u8] {
+  require 0 <= start <= end <= original.letters.size
+
+  ['@']
+    + original.name
+    + ['\n']
+    + original.letters[start..end]
+    + ['\n', '+', '\n']
+    + original.marks[start..end]
+    + ['\n']
+}
+
+test "a piece is written after what's already there" {
+  var output = copy "before\n".bytes
+  Read { name: "r 1", letters: "ACGTN", marks: "12345" }.write(
+    Piece { start: 1, end: 4 },
+    edit output,
+  )
+  expect output == "before\n@r 1\nCGT\n+\n234\n".bytes
+}
