@@ -1,0 +1,100 @@
+// The text of one read: `@` and a name, lines of letters, a `+` line, and lines of marks.
+//
+// `@` and `+` are marks too, so only their number says where the marks end.
+
+pub table Problem | message: Str {
+  no_name         | "expected @ and a name"
+  no_separator    | "no + line follows its letters"
+  wrong_length    | "it doesn't have one mark for each letter"
+  bad_letter      | "it has a letter other than A, C, G, T or N"
+  bad_mark        | "it has a mark outside ! to ~"
+}
+
+// A record's letters and marks without their line breaks. The lists are reused for each record.
+pub data Unwrapped { letters: List<u8> = [], marks: List<u8> = [] }
+
+pub type Shape =
+  | framed(name: [u8])                         // every part is there, and the lengths agree
+  | broken(Problem, starts_like_a_read: Bool)  // there's no telling where the record ends
+
+// A position in some text, which moves a line at a time.
+pub type Lines { text: [u8], pub readonly at: Size = 0, pub readonly breaks_passed: Size = 0 }
+  where at <= text.size
+
+pub fn Lines.new(text: [u8]) -> Lines { Lines { text } }
+
+pub fn Lines.is_at_end(self) -> Bool { @at == @text.size }
+
+fn Lines.is_at_end_or_name(self) -> Bool { @is_at_end() or @text[@at] == '@' }
+
+pub inline fn Lines.skip_breaks(edit self) {
+  while @at < @text.size and @text[@at] is '\n' | '\r' {
+    @breaks_passed += Int(@text[@at] == '\n')
+    @at += 1
+  }
+}
+
+// Returns the rest of this line, and moves on to the next line that isn't blank.
+inline fn Lines.take_line(edit self) -> [u8] {
+  start = @at
+  var end = start + @text[start..].find_or_end('\n')
+  @at = end
+  @skip_breaks()
+  while end > start and @text[end - 1] == '\r' { end -= 1 }
+  @text[start..end]
+}
+
+// Unwraps the record at `lines`. The answer depends on no byte after the one that `lines` is left
+// on, so unless that's the end of the text, more input can't change it.
+pub inline fn Unwrapped.scan(edit self, edit lines: Lines) -> Shape {
+  @letters.clear()
+  @marks.clear()
+
+  heading = lines.take_line()
+  if heading.size < 2 or heading[0] != '@' { return :broken(:no_name, false) }
+
+  var first_line_size: Size = 0
+  loop {
+    if lines.is_at_end_or_name() {
+      return :broken(:no_separator, is_dna(@letters[..first_line_size]))
+    }
+
+    line = lines.take_line()
+    if line is ['+'] { break }
+    if @letters.is_empty() { first_line_size = line.size }
+    @letters.extend(line)
+  }
+
+  while @marks.size < @letters.size and not lines.is_at_end() { @marks.extend(lines.take_line()) }
+
+  // If marks are missing, the next name can make up their number by chance. Then what follows is
+  // that read's letters, and not a name.
+  if @marks.size != @letters.size or not lines.is_at_end_or_name() {
+    return :broken(:wrong_length, is_dna(@letters[..first_line_size]))
+  }
+
+  :framed(heading[1..])
+}
+
+fn is_dna(line: [u8]) -> Bool { not line.is_empty() and line.all(byte => is_letter(byte)) }
+
+// Neither loop stops early, so that both are vectorized.
+pub simd fn Unwrapped.bad_character(self) -> Problem? {
+  var bad_letters = u8(0), bad_marks = u8(0)
+  for byte in @letters {
+    bad_letters |= if is_letter(byte) { 0 } else { 1 }
+  }
+
+  for byte in @marks {
+    bad_marks |= if byte is '!'..='~' { 0 } else { 1 }
+  }
+
+  if bad_letters != 0 { :bad_letter } else if bad_marks != 0 { :bad_mark } else { none }
+}
+
+inline fn is_letter(byte: u8) -> Bool {
+  claim result == (byte is 'A' | 'C' | 'G' | 'T' | 'N' | 'a' | 'c' | 'g' | 't' | 'n')
+
+  lower = byte | 0x20
+  (lower == 'a') | (lower == 'c') | (lower == 'g') | (lower == 't') | (lower == 'n')
+}
