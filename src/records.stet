@@ -8,6 +8,7 @@ pub table Problem | message: Str {
   wrong_length    | "it doesn't have one mark for each letter"
   bad_letter      | "it has a letter other than A, C, G, T or N"
   bad_mark        | "it has a mark outside ! to ~"
+  too_large       | "it takes more than --max-read-bytes"
 }
 
 // A record's letters and marks without their line breaks. The lists are reused for each record.

@@ -1,0 +1,107 @@
+import sim
+
+// Describes each entry of an input that arrives `step` bytes at a time.
+fn parsed_in_steps(input: [u8], step: Int, limit: ByteLimit) -> List<Text> {
+  var parser = Parser(limit), entries = List<Text>(), start = 0, end = 0
+  loop {
+    is_last = end == input.size
+    start += parser.feed(input[start..end], is_last, entry => entries.push(described(entry)))
+    if is_last { return entries }
+    end = min(end + step, input.size)
+  }
+}
+
+fn described(entry: Entry) -> Text {
+  match entry {
+    :well_formed(found) => concat([found.name, " ", found.letters, " ", found.marks]).utf8_lossy()
+    :malformed(line_number, problem) => "{line_number}: {problem.name}"
+  }
+}
+
+// Also checks that it makes no difference how the input arrives.
+fn parsed(input: Str, limit: ByteLimit = 1000) -> Text {
+  whole = parsed_in_steps(input, input.size, limit)
+  for step in 1..input.size { expect parsed_in_steps(input, step, limit) == whole }
+  whole.join(", ")
+}
+
+test "blank lines and a missing last line break are fine" {
+  expect parsed("") == "" and parsed("\n\r\n") == ""
+  expect parsed("\n@a\nAC\n+\n@I\n\n@b\nG\n+\n+") == "a AC @I, b G +"
+}
+
+test "a malformed read counts once, and its neighbors survive" {
+  damaged: List<(Text, Problem)> = [
+    ("@bad\n", :no_separator),
+    ("@bad\nACGT\n", :no_separator),
+    ("@bad\nACGT\n@III\n", :no_separator),
+    ("@bad\nACGT\n+\n", :wrong_length),
+    ("@bad\nACGT\n+\nII\n", :wrong_length),
+    ("@bad\nACGT\n+\n@I\n@II\n", :wrong_length),
+    ("@bad\nACGT\n+\nII\nII\nII\n", :wrong_length),
+    ("@bad\n{"ACGT".repeat(9)}\n+\n", :wrong_length),
+    ("@bad\nACXTA\n+\n@b\nA\n+\nI\n", :bad_letter),
+    ("@bad\nACGT\n+\nII\tI\n", :bad_mark),
+  ]
+  for (text, problem) in damaged {
+    expect parsed("@a\nA\n+\nI\n{text}@b\nCC\n+\nII\n@c\nG\n+\nI\n")
+      == "a A I, 5: {problem.name}, b CC II, c G I"
+  }
+}
+
+test "malformed reads in a row are counted apart" {
+  expect parsed("junk\nmore\n@a\nAC\n+\nIII\n@b\nAC\n@c\nX\n+\nI\n@d\nACGT\n+\nI")
+    == "1: no_name, 3: wrong_length, 7: no_separator, 9: bad_letter, 13: wrong_length"
+}
+
+test "a read may take exactly the limit" {
+  input = "@a\nACG\n+\nIII\n@b\nA\n+\nI\n@c\nACG\n+\nIII\n"
+  expect parsed(input, limit: 13) == "a ACG III, b A I, c ACG III"
+  expect parsed(input, limit: 12) == "1: too_large, b A I, 9: too_large"
+}
+
+test "any part of a read may be what's too large" {
+  long = "A".repeat(50)
+  for text in [
+    "@{long}\nA\n+\nI\n",
+    "@a\n{long}\n+\n{"@".repeat(50)}\n",
+    "@a{"\n".repeat(50)}A\n+\nI\n",
+    "{long}\n",
+  ] {
+    expect parsed("{text}@b\nA\n+\nI\n", limit: 20) == "1: too_large, b A I"
+  }
+}
+
+fn drawn_text(alphabet: Str, size: Int) -> Text {
+  List.filled_by(size, _ => sim.one_of(alphabet.bytes)).utf8_lossy()
+}
+
+fn wrapped_anyhow(text: Str) -> Text {
+  var wrapped = ""
+  for character in text.chars {
+    wrapped.add("{character}{sim.one_of(["", "", "", "\n", "\r\n", "\n\n"])}")
+  }
+
+  wrapped
+}
+
+test "reads come back through any wrapping, whatever their marks" (count: u8, step: u8) {
+  var input = "", expected = List<Text>()
+  for number in 0..count % 8 {
+    letters = drawn_text("ACGTNacgtn", Sim.below(40))
+    marks = drawn_text("@@++ACI", letters.size)
+    input.add("@r{number}\n{wrapped_anyhow(letters)}\n+\n{wrapped_anyhow(marks)}\n")
+    expected.push("r{number} {letters} {marks}")
+  }
+
+  expect parsed_in_steps(input, Int(step) + 1, 1000) == expected
+}
+
+test "jumbled lines give the same entries however they arrive" (count: u8, limit: u8) {
+  var input = ""
+  for _ in 0..count % 24 {
+    input.add(sim.one_of(["@a\n", "@\n", "AC\n", "+\n", "II\n", "I", "\r", "\n", "@b\nAC\n+\n"]))
+  }
+
+  _ = parsed(input, Int(limit) + 1)
+}
