@@ -1,0 +1,44 @@
+// The counts that are printed at the end of a run.
+
+pub type Totals {
+  pub readonly reads: Int = 0,
+  pub readonly kept: Int = 0,
+  pub readonly dropped: Int = 0,
+  pub readonly malformed: Int = 0,
+  with_adapter: Int = 0,
+  letters_in: Int = 0,  // in well-formed reads
+  letters_out: Int = 0,
+}
+  claim @kept + @dropped + @malformed == @reads
+
+pub fn Totals.new() -> Totals { Totals {} }
+
+pub fn Totals.add_malformed(edit self) {
+  @reads += 1
+  @malformed += 1
+}
+
+// `kept_size` is none for a read that was dropped.
+pub fn Totals.add_well_formed(edit self, size: Size, has_adapter: Bool, kept_size: Size?) {
+  @reads += 1
+  @with_adapter += Int(has_adapter)
+  @letters_in += size
+  if kept_size is some(letters) {
+    @kept += 1
+    @letters_out += letters
+  } else {
+    @dropped += 1
+  }
+}
+
+pub fn Totals.report(self) -> Text {
+  """
+    total        {@reads}
+    kept         {@kept}
+    dropped      {@dropped}
+    malformed    {@malformed}
+    with_adapter {@with_adapter}
+    letters_in   {@letters_in}
+    letters_out  {@letters_out}
+    """
+}
