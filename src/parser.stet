@@ -29,6 +29,8 @@ pub fn Parser.feed(edit self, window: [u8], is_last: Bool, visit: fn(Entry)) -> 
 
   var at: Size = 0
   loop {
+    decreases 2 * (window.size - at) + Int(not @is_skipping_line)
+
     at += @skip_to_line(window[at..])
     if at == window.size { return at }
 
