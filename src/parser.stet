@@ -41,10 +41,14 @@ pub fn Parser.feed(edit self, window: [u8], is_last: Bool, visit: fn(Entry)) -> 
 
     match shape {
       :framed(name) if not is_too_large => {
-        if @record.bad_character() is some(problem) {
-          visit(:malformed(@line_number, problem))
-        } else {
-          visit(:well_formed(Read { name, letters: @record.letters, marks: @record.marks }))
+        match @record.bad_character() {
+          none => visit(:well_formed(Read { name, letters: @record.letters, marks: @record.marks }))
+          some(:bad_mark) => {
+            // It may be a space in the name of another read, which was taken for missing marks.
+            @give_up(:bad_mark, true, visit)
+            continue
+          }
+          some(problem) => visit(:malformed(@line_number, problem))
         }
 
         @is_in_damage = false

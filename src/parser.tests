@@ -49,6 +49,14 @@ test "a malformed read counts once, and its neighbors survive" {
   }
 }
 
+test "a read that's just as long as the marks missing before it survives, if its name has a space" {
+  expect parsed("@a\nACGTACG\n+\n@b 1\nA\n+\nI\n") == "1: bad_mark, b 1 A I"
+}
+
+test "a stray line spoils the read before it" {
+  expect parsed("@a\nAC\n+\nII\nII\n@b\nA\n+\nI\n") == "1: wrong_length, b A I"
+}
+
 test "malformed reads in a row are counted apart" {
   expect parsed("junk\nmore\n@a\nAC\n+\nIII\n@b\nAC\n@c\nX\n+\nI\n@d\nACGT\n+\nI")
     == "1: no_name, 3: wrong_length, 7: no_separator, 9: bad_letter, 13: wrong_length"

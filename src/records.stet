@@ -90,7 +90,7 @@ pub simd fn Unwrapped.bad_character(self) -> Problem? {
     bad_marks |= if byte is '!'..='~' { 0 } else { 1 }
   }
 
-  if bad_letters != 0 { :bad_letter } else if bad_marks != 0 { :bad_mark } else { none }
+  if bad_marks != 0 { :bad_mark } else if bad_letters != 0 { :bad_letter } else { none }
 }
 
 inline fn is_letter(byte: u8) -> Bool {
