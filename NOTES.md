@@ -5,6 +5,9 @@
 - **Does the whole mismatch allowance apply to an adapter that runs off the read's end?** Here it gets only its share, rounded down. Otherwise most reads would lose their last few letters by chance.
 - **What is an unreliable end?** Here it's the run of letters below a minimum quality, at either end. One good mark ends the run.
 - **Whose is a stray line after a read's marks?** It can't be told from extra marks, which a lost line of letters would leave. So that read is malformed, even if the line is really the next read's name without its `@`. The two then count as one.
+- **Should the format state each read's length, or have a checksum?** Without one, two rare kinds of damage leave exactly the text of a well-formed read, which is then trimmed and written:
+  - Marks are missing, and the reads that follow have just that many characters and no space in their names. They're taken for its marks.
+  - There are extra marks, and they start a line that begins with `@`. Only the extra ones are reported as malformed.
 
 ## Rules that must always hold
 1. Every read that's written has exactly as many marks as letters.
@@ -13,3 +16,13 @@
 4. Kept, dropped and malformed reads add up to the total.
 5. Well-formed reads give the same result however they're wrapped, even if their marks look like the start of a read.
 6. Memory depends on the limit for one read, and never on the size of the input.
+
+## Other rules
+- A read whose only fault is a bad letter is skipped by its length. After any other fault, each line after its first is tried as the start of a read.
+- Such a line counts as a new read only if it has `@` and a name, and either DNA letters on the next line or as many marks as letters. So in a damaged stretch the number of malformed reads is a best guess, most of all if its lines are only a few characters long.
+- `--max-read-bytes` counts a read's name, its line breaks and the blank lines after it. Whether a read is within it can therefore depend on its wrapping.
+- A read with no letters is well-formed, and is dropped.
+- Names, and the case of letters, are written as they came. A CR at either end of a line is ignored.
+- Adapters are looked for only as they're given, and not as their reverse complements. A whole adapter matches even if it's shorter than `--min-overlap`.
+- `with_adapter` and `letters_in` cover kept and dropped reads, but not malformed ones.
+- After a failure to read or write, no totals are printed, and the output is incomplete.
