@@ -1,22 +1,14 @@
 // These tests run the real main on a simulated machine.
 import random
-import server/scenarios { CommandResult, run_command, start_command }
+import server/scenarios { CommandResult, run_command, start_command, write_file }
+import ./plain { Settings, report }
+import ./samples
 
 const sample = "@one\nCCTTCC\nAGATCG\n+\n#IIIII\n@IIIII\n@two\nAGATCG\n+\nIIIIII\n"
 const trimmed_sample = "@one\nCTTCC\n+\nIIIII\n"
 
 fn with_tool(scene: fn()) {
   scenarios.run(main, autostart: false, files: [("in", sample)], scene)
-}
-
-fn report(counts: [Int; 7]) -> Text {
-  var text = ""
-  for i, label in "total kept dropped malformed with_adapter letters_in letters_out".words()
-      .list() {
-    text.add("{label.pad_end(13)}{counts[i]}\n")
-  }
-
-  text
 }
 
 test "trims a file or standard input" with scenarios {
@@ -134,5 +126,29 @@ test "the whole command agrees with the model" (seed: u64) with scenarios {
 
   with_tool(() => {
     expect run_command(model.arguments(), input: input) == model.run(batch)
+  })
+}
+
+fn arguments_for(settings: Settings) -> Text {
+  var text = "-q {settings.min_quality} -m {settings.min_length} "
+  text.add("--max-read-bytes {settings.max_read_bytes}")
+  if settings.wanted.first() is some(first) {
+    text.add(" -k {first.mismatches} --min-overlap {first.min_overlap}")
+  }
+
+  for adapter in settings.wanted { text.add(" -a {adapter.sequence}") }
+  text
+}
+
+test "a damaged run gives what the plain version does" (seed: u64) with scenarios {
+  var rng = random.new(seed)
+  settings = samples.drawn_settings(edit rng)
+  input = samples.drawn_run(edit rng, settings.wanted, 50)
+  (stdout, stderr) = plain.run(input, settings)
+  expected = CommandResult { exit_code: Int(stderr.starts_with("readtrim")), stdout, stderr }
+  with_tool(() => {
+    write_file("run", input)
+    expect run_command("{arguments_for(settings)} run") == expected
+    expect run_command(arguments_for(settings), input: input) == expected
   })
 }

@@ -1,0 +1,140 @@
+// A slow and obvious version of the whole command, for tests to compare the fast code with. It
+// holds all of the input, takes a byte at a time, and mustn't call the code that it checks.
+import ./adapters { Adapter }
+import ./records { Problem }
+
+pub data Settings { wanted: List<Adapter>, min_quality: Int, min_length: Int, max_read_bytes: Int }
+
+pub data Record { name: List<u8>, letters: List<u8>, marks: List<u8> }
+pub type Found = well_formed(Record) | malformed(line_number: Int, Problem)
+
+// A line that isn't blank, without the CRs at its ends.
+data Line { number: Int, start: Int, text: List<u8> }
+
+fn lines_of(input: [u8]) -> List<Line> {
+  var lines = List<Line>(), start = 0, number = 0
+  for whole in input.split('\n') {
+    number += 1
+    var from = 0, to = whole.size
+    while from < to and whole[from] == '\r' { from += 1 }
+    while from < to and whole[to - 1] == '\r' { to -= 1 }
+    if from < to {
+      lines.push(Line { number, start: start + from, text: whole[from..to] })
+    }
+
+    start += whole.size + 1
+  }
+
+  lines
+}
+
+fn is_dna(text: [u8]) -> Bool { text.all(byte => "ACGTNacgtn".bytes.has(byte)) }
+
+// Takes a record from the first of `lines`. Returns it, how many lines it took, and what's wrong
+// with its shape.
+fn framed(lines: [Line]) -> (Record, Int, Problem?) {
+  var record = Record { name: lines[0].text[1..], letters: [], marks: [] }, count = 1
+  if lines[0].text[0] != '@' or record.name.is_empty() { return (record, count, :no_name) }
+
+  loop {
+    if count == lines.size or lines[count].text[0] == '@' { return (record, count, :no_separator) }
+    count += 1
+    if lines[count - 1].text == "+".bytes { break }
+    record.letters.extend(lines[count - 1].text)
+  }
+
+  while record.marks.size < record.letters.size and count < lines.size {
+    record.marks.extend(lines[count].text)
+    count += 1
+  }
+
+  is_whole = record.marks.size == record.letters.size
+    and (count == lines.size or lines[count].text[0] == '@')
+  (record, count, if is_whole { none } else { :wrong_length })
+}
+
+pub fn parse(input: [u8], max_read_bytes: Int) -> List<Found> {
+  lines = lines_of(input)
+  var found = List<Found>(), at = 0, is_in_damage = false
+  while at < lines.size {
+    // Nothing beyond the limit is looked at, so the last line may be cut short.
+    first = lines[at]
+    limit = first.start + max_read_bytes
+    var visible = copy lines[at..lines.partition_point(line => line.start <= limit)]
+    edit last = visible[visible.size - 1]
+    last.text = copy last.text.first_items(limit + 1 - last.start).trim_end_chars("\r")
+
+    (record, count, fault) = framed(visible)
+    end = lines.get(at + count)?.start else input.size
+    has_bad_mark = record.marks.any(mark => mark < '!' or mark > '~')
+    if end <= limit and fault is none and not has_bad_mark {
+      found.push(
+        if is_dna(record.letters) {
+          :well_formed(record)
+        } else {
+          :malformed(first.number, :bad_letter)
+        }
+      )
+      at += count
+      is_in_damage = false
+      continue
+    }
+
+    starts_like_a_read = fault is none or (count > 1 and is_dna(visible[1].text))
+    problem: Problem = if end > limit { :too_large } else { fault else :bad_mark }
+    if starts_like_a_read or not is_in_damage { found.push(:malformed(first.number, problem)) }
+    at += 1
+    is_in_damage = true
+  }
+
+  found
+}
+
+// Returns what the command writes to standard output and to standard error.
+pub fn run(input: [u8], settings: Settings) -> (Text, Text) {
+  var stdout = List<u8>(), stderr = "", total = 0, kept = 0, malformed = 0
+  var with_adapter = 0, letters_in = 0, letters_out = 0
+  for found in parse(input, settings.max_read_bytes) {
+    total += 1
+    match found {
+      :malformed(line_number, problem) => {
+        malformed += 1
+        stderr.add("readtrim: line {line_number}: malformed read: {problem.message}\n")
+      }
+      :well_formed(Record { name, letters, marks }) => {
+        cut = adapters.plain_earliest_match(settings.wanted, letters)
+        with_adapter += Int(cut < letters.size)
+        letters_in += letters.size
+
+        lowest = settings.min_quality + 33
+        first = marks[..cut].find_where(mark => Int(mark) >= lowest) else continue
+        last = marks[..cut].find_last_where(mark => Int(mark) >= lowest) else continue
+        if last + 1 - first < settings.min_length { continue }
+        stdout.extend(concat([
+          "@",
+          name,
+          "\n",
+          letters[first..last + 1],
+          "\n+\n",
+          marks[first..last + 1],
+          "\n",
+        ]))
+        kept += 1
+        letters_out += last + 1 - first
+      }
+    }
+  }
+
+  counts = [total, kept, total - kept - malformed, malformed, with_adapter, letters_in, letters_out]
+  (stdout.utf8_lossy(), stderr + report(counts))
+}
+
+pub fn report(counts: [Int; 7]) -> Text {
+  var text = ""
+  for i, label in "total kept dropped malformed with_adapter letters_in letters_out".words()
+      .list() {
+    text.add("{label.pad_end(13)}{counts[i]}\n")
+  }
+
+  text
+}
