@@ -1,177 +1,230 @@
-// Bit-parallel search for adapters, which tries 256 starting positions at once.
+// Bit-parallel search for adapters, which tries 512 starting positions at once.
 //
-// A read is first turned into planes, which have one bit for each position: for each of A, C, G and
-// T, whether the read has some other letter there. Shifting the plane for an adapter's nth letter
-// by n then gives that letter's mismatches for every start. They're added up in counters that are
-// sliced the same way, with a row for each binary digit, and a start is ruled out when its counter
-// overflows.
+// Letters are first turned into planes, which have one bit for each position: for each of A, C, G
+// and T, whether the read has some other letter there. Shifting the plane for an adapter's nth
+// letter by n then gives that letter's mismatches for every start. They're added up in counters
+// that are sliced the same way, with a row for each binary digit, and a start is ruled out when its
+// counter overflows.
 //
-// A start near the read's end has a smaller allowance. A fifth plane marks the positions past the
-// end, and is used to charge such a start for each mismatch that its overlap is too short to earn.
+// A start near the read's end has a smaller allowance. So each base has a second, strict plane, in
+// which the positions past the end are mismatches too. It's used for each letter of an adapter that
+// raises the allowance, and so takes back what a short overlap hasn't earned.
+//
+// Each word of 64 positions knows how much of its read is left, so a row can span several reads.
 import masks
 import ./adapters { Adapter }
 
-const bases = "acgt"
-const past_end = 4  // the plane after those of the bases
+const bases = "actg"  // in the order of their bits 2 and 1
 const all_ones = u64.max_value()
-const row_words = 4
-const row_bits = 64 * row_words
+const row_words = 8
 
-type Plane = Int where 0 <= it <= past_end
+// After the four bases' planes come their strict ones, and then one that has no mismatches.
+const strict = 4
+const blank = 8
+
+type Plane = u8 where it <= blank
 type Row = [u64; row_words]
+type Planes = [Row; blank + 1]
 
-// Stands for one bit of a plane, `offset` positions after a start. If it's set, it's a mismatch.
-data Probe { plane: Plane, offset: Size }
+// The planes for up to 64 letters of an adapter. They're probed four at a time.
+data Segment { planes: [Plane; 64], size: Size }
 
 // An adapter, in the form that the search uses.
-data Pattern { probes: List<Probe>, allowance: u8, too_little_overlap: Probe }
+data Pattern { segments: List<Segment>, allowance: u8, min_overlap: Size }
 
 fn Pattern.new(adapter: Adapter) -> Pattern {
-  // The charges come first, so that they help to end the search early.
-  var probes = List<Probe>()
-  for offset in 0..adapter.sequence.size {
-    if adapter.allowance(offset + 1) > adapter.allowance(offset) {
-      probes.push(Probe { plane: past_end, offset })
-    }
-  }
-
+  var segments = List<Segment>()
   for offset, letter in adapter.sequence.bytes {
-    plane = bases.find(letter.lower_ascii()) else panic("a Sequence has only bases")
-    probes.push(Probe { plane, offset })
+    if offset % 64 == 0 { segments.push(Segment { planes: [blank; 64], size: 0 }) }
+    base = bases.find(letter.lower_ascii()) else panic("a Sequence has only bases")
+    raises_allowance = adapter.allowance(offset + 1) > adapter.allowance(offset)
+    edit segment = segments[offset / 64]
+    segment.planes[offset % 64] = u8(if raises_allowance { strict + base } else { base })
+    segment.size += 1
   }
 
-  too_little_overlap = Probe { plane: past_end, offset: adapter.min_overlap - 1 }
-  Pattern { probes, allowance: adapter.mismatches, too_little_overlap }
+  Pattern { segments, allowance: adapter.mismatches, min_overlap: adapter.min_overlap }
+}
+
+// Letters, with a word for each 64 of them.
+type Words {
+  low: List<u64> = [],    // bit 1 of each letter
+  high: List<u64> = [],   // bit 2
+  other: List<u64> = [],  // whether it isn't A, C, G or T
+  left: List<Size> = [],  // how many letters its read has from the start of this word on
 }
 
 pub type Matcher {
   patterns: List<Pattern>,
-  spare_words: Size,  // how far a probe can reach beyond the last row of starts
-  planes: Planes,     // scratch space, which is reused for each read
+
+  // The rest is scratch space.
+  words: Words = Words {},
+  planes: List<Planes>,  // for a row of starts, and for each later word that an adapter can reach
 }
 
 pub fn Matcher.new(adapters: [Adapter]) -> Matcher {
   longest = adapters.map(adapter => adapter.sequence.size).max() else 0
   Matcher {
     patterns: adapters.map(adapter => Pattern(adapter)),
-    spare_words: longest.ceil_div(64),
-    planes: Planes { words: [[], [], [], [], []] },
+    planes: List.filled(longest.ceil_div(64) + 1, [[u64(0); row_words]; blank + 1]),
   }
 }
 
 // Returns where the earliest match of any adapter starts, or the read's size if there's none.
 pub simd fn Matcher.earliest_match(edit self, letters: [u8]) -> Size {
-  claim result <= letters.size
+  tested claim result <= letters.size
 
   if @patterns.is_empty() { return letters.size }
-  @planes.load(letters, letters.size.ceil_div(row_bits) * row_words + @spare_words)
+  word_count = letters.size.ceil_div(64)
+  @words.grow_to(word_count + row_words + @planes.size)
+  for word in 0..word_count {
+    rest = letters[word * 64..]
+    var block = [u8(0); 64]
+    if rest.size >= 64 { block.copy_from(rest[..64]) } else { block[..rest.size].copy_from(rest) }
+    @words.low[word] = masks.bitmask_x64(at => block[at] & 2 != 0)
+    @words.high[word] = masks.bitmask_x64(at => block[at] & 4 != 0)
+    @words.other[word] = masks.bitmask_x64(at => (block[at] | 0x20) != bases[(block[at] >> 1) & 3])
+    @words.left[word] = rest.size
+  }
 
-  var earliest = letters.size, first_word: Size = 0
-  while first_word * 64 < earliest {
-    for pattern in @patterns {
-      found = if pattern.allowance < 4 {
-        @planes.first_match<2>(pattern, first_word)
-      } else {
-        @planes.first_match<8>(pattern, first_word)
+  @words.left[word_count..word_count + row_words].fill(0)
+  for first_word in 0..word_count by row_words {
+    starts = @matches(first_word)
+    for lane in 0..row_words {
+      if starts[lane] != 0 {
+        return (first_word + lane) * 64 + starts[lane].trailing_zeros()
       }
+    }
+  }
 
-      if found is some(start) { earliest = min(earliest, start) }
+  letters.size
+}
+
+fn Words.grow_to(edit self, size: Size) {
+  @low.grow_to(size, 0)
+  @high.grow_to(size, 0)
+  @other.grow_to(size, 0)
+  @left.grow_to(size, 0)
+}
+
+// Returns a bit for each start in a row at which some adapter matches.
+inline fn Matcher.matches(edit self, first_word: Size) -> Row {
+  left = row_at(@words.left, first_word)
+  for distance in 0..@planes.size {
+    @words.fill_planes(first_word + distance, past_end(left, 64 * distance), edit @planes[distance])
+  }
+
+  var found = [u64(0); row_words]
+  for pattern in @patterns {
+    too_late = past_end(left, pattern.min_overlap - 1)
+    ruled_out = if pattern.allowance < 4 {
+      pattern.rule_out<2>(@planes, too_late)
+    } else {
+      pattern.rule_out<8>(@planes, too_late)
     }
 
-    first_word += row_words
+    for lane in 0..row_words { found[lane] |= ~ruled_out[lane] }
   }
 
-  earliest
+  found
 }
 
-type Planes { words: [List<u64>; past_end + 1] }
-
-// Fills in the first `word_count` words of each plane.
-inline fn Planes.load(edit self, letters: [u8], word_count: Size) {
-  if @words[0].size < word_count {
-    for edit plane in @words { plane.grow_to(word_count, 0) }
-  }
-
-  whole_words = letters.size / 64
-  for word in 0..whole_words {
-    @load_word(word, letters[word * 64..word * 64 + 64], all_ones)
-  }
-
-  rest = letters[whole_words * 64..]
-  var padded = [u8(0); 64]
-  padded[..rest.size].copy_from(rest)
-  @load_word(whole_words, padded, (u64(1) << rest.size) - 1)
-
-  for word in whole_words + 1..word_count {
-    for plane in 0..past_end { @words[plane][word] = 0 }
-    @words[past_end][word] = all_ones
-  }
+inline fn row_at<T: Plain>(items: [T], first: Size) -> [T; row_words] {
+  part = items[first..first + row_words]
+  [part[0], part[1], part[2], part[3], part[4], part[5], part[6], part[7]]
 }
 
-// `in_read` has a bit for each of the 64 letters that isn't padding.
-inline fn Planes.load_word(edit self, word: Size, letters: [u8], in_read: u64) {
-  require letters.size == 64
-
-  for plane in 0..past_end {
-    same = masks.bitmask_x64(at => (letters[at] | 0x20) == bases[plane])
-    @words[plane][word] = ~same & in_read
-  }
-
-  @words[past_end][word] = ~in_read
-}
-
-// Returns the probe's bit for each start in a row.
-inline fn Planes.row(self, probe: Probe, first_word: Size) -> Row {
-  from = first_word + probe.offset / 64
-  shift = probe.offset % 64
-  words = @words[probe.plane][from..from + row_words + 1]
-
-  // The second word is shifted in two steps, since a shift by 64 isn't allowed.
+// Returns a bit for each start whose read has ended `offset` positions later.
+inline fn past_end(left: [Size; row_words], offset: Size) -> Row {
   var row = [u64(0); row_words]
   for lane in 0..row_words {
-    row[lane] = (words[lane] >> shift) | ((words[lane + 1] <<% 1) <<% (63 - shift))
+    inside = max(left[lane] - offset, 0)
+    row[lane] = if inside < 64 { all_ones <<% (inside & 63) } else { 0 }
   }
 
   row
 }
 
-// Returns the first start in a row at which the pattern matches.
-inline fn Planes.first_match<digits>(self, pattern: Pattern, first_word: Size) -> Size? {
-  require Int(pattern.allowance) < 1 << digits
+// Whatever the words hold where `outside` has a bit is ignored. It may be another read's letters.
+inline fn Words.fill_planes(self, first_word: Size, outside: Row, edit planes: Planes) {
+  low = row_at(@low, first_word)
+  high = row_at(@high, first_word)
+  other = row_at(@other, first_word)
+  for base in 0..4 {
+    var differs = [u64(0); row_words]
+    for lane in 0..row_words {
+      low_differs = if base & 1 == 0 { low[lane] } else { ~low[lane] }
+      high_differs = if base & 2 == 0 { high[lane] } else { ~high[lane] }
+      differs[lane] = low_differs | high_differs | (other[lane] | outside[lane])
+    }
+
+    planes[strict + base] = differs
+    for lane in 0..row_words { differs[lane] &= ~outside[lane] }
+    planes[base] = differs
+  }
+}
+
+// Adds the starts that have too many mismatches to those that are already ruled out.
+inline fn Pattern.rule_out<digits>(self, planes: [Planes], already: Row) -> Row {
+  require Int(@allowance) < 1 << digits
 
   // Each counter begins as the allowance's complement, so one mismatch too many overflows it.
-  var counters = [[u64(0); row_words]; digits]
+  var counters = [[u64(0); row_words]; digits], ruled_out = already
   for digit in 0..digits {
-    is_set = (pattern.allowance >> digit) & 1 == 0
+    is_set = (@allowance >> digit) & 1 == 0
     for lane in 0..row_words {
       counters[digit][lane] = if is_set { all_ones } else { 0 }
     }
   }
 
-  var ruled_out = @row(pattern.too_little_overlap, first_word)
-  for probe in pattern.probes {
-    var carry = @row(probe, first_word)
-    for digit in 0..digits {
-      for lane in 0..row_words {
-        before = counters[digit][lane]
-        counters[digit][lane] = before ^ carry[lane]
-        carry[lane] &= before
-      }
+  for distance, segment in @segments {
+    if distance > 0 and ruled_out.all(word => word == all_ones) { break }
+    near = planes[distance]
+    far = planes[distance + 1]
+    for group in 0..16 {
+      if 4 * group >= segment.size { break }
+      first_twos = add_two(
+        edit counters[0],
+        segment.probe(4 * group, near, far),
+        segment.probe(4 * group + 1, near, far),
+      )
+      second_twos = add_two(
+        edit counters[0],
+        segment.probe(4 * group + 2, near, far),
+        segment.probe(4 * group + 3, near, far),
+      )
+      var carry = add_two(edit counters[1], first_twos, second_twos)
+      for digit in 2..digits { carry = add_two(edit counters[digit], carry, [0; row_words]) }
+      for lane in 0..row_words { ruled_out[lane] |= carry[lane] }
     }
+  }
 
-    var common = all_ones
+  ruled_out
+}
+
+// Returns a bit for each start at which the letter at `offset` is a mismatch.
+inline fn Segment.probe(self, offset: Int, near: Planes, far: Planes) -> Row {
+  require 0 <= offset < 64
+
+  plane = @planes[offset]
+  var row = near[plane]
+  if offset > 0 {
     for lane in 0..row_words {
-      ruled_out[lane] |= carry[lane]
-      common &= ruled_out[lane]
+      row[lane] = (row[lane] >> offset) | (far[plane][lane] <<% (64 - offset))
     }
-
-    if common == all_ones { return none }
   }
 
+  row
+}
+
+// Adds two rows of bits to one digit of the counters, and returns the carries.
+inline fn add_two(edit digit: Row, first: Row, second: Row) -> Row {
+  var carry = [u64(0); row_words]
   for lane in 0..row_words {
-    matches = ~ruled_out[lane]
-    if matches != 0 { return (first_word + lane) * 64 + matches.trailing_zeros() }
+    either = first[lane] ^ second[lane]
+    carry[lane] = (first[lane] & second[lane]) | (digit[lane] & either)
+    digit[lane] ^= either
   }
 
-  none
+  carry
 }
