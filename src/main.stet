@@ -49,9 +49,15 @@ fn trim_all(options: Options, write: fn([u8]) fails io.Error) -> Totals {
     available = input.fill(wanted) catch cause { fail ReadFailed { cause } }
     is_last = available < wanted
     used = stream.feed(input.buffered(), is_last, entry => {
-      _ = cutter.trim(entry, edit output)
-      if entry is :malformed(line_number, problem) {
-        warnings.add("readtrim: line {line_number}: malformed read: {problem.message}\n")
+      match entry {
+        :batch(batch, text) => for slot in batch.slots[..batch.count] {
+          _ = cutter.trim(batch.read_in(slot, text), edit output)
+        }
+        :well_formed(original) => _ = cutter.trim(original, edit output)
+        :malformed(line_number, problem) => {
+          cutter.count_malformed()
+          warnings.add("readtrim: line {line_number}: malformed read: {problem.message}\n")
+        }
       }
     })
 

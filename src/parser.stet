@@ -1,4 +1,5 @@
 // Splits a stream into reads, and finds its place again after a malformed one.
+import ./batches { Batch }
 import ./reads { Read }
 import ./records { Lines, Problem, Unwrapped }
 
@@ -6,10 +7,14 @@ import ./records { Lines, Problem, Unwrapped }
 // it.
 pub type ByteLimit = Int where 1 <= it <= 1 << 40
 
-pub type Entry = well_formed(Read) | malformed(line_number: Int, Problem)
+pub type Entry =
+  | batch(read Batch, text: [u8])  // several well-formed reads, and the text that they came from
+  | well_formed(Read)
+  | malformed(line_number: Int, Problem)
 
 pub type Parser {
   max_read_bytes: ByteLimit,
+  batch: Batch = Batch(),
   record: Unwrapped = Unwrapped {},
   line_number: Int = 1,
   is_in_damage: Bool = false,      // the last record was broken, and no other has begun since
@@ -21,11 +26,11 @@ pub fn Parser.new(max_read_bytes: ByteLimit) -> Parser { Parser { max_read_bytes
 // Passes each entry that's complete to `visit`, and returns how many bytes it has finished with.
 // The next window has to begin with the rest. `is_last` says that the input ends with this window.
 pub fn Parser.feed(edit self, window: [u8], is_last: Bool, visit: fn(Entry)) -> Size {
-  claim result <= window.size
+  tested claim result <= window.size
 
   // The caller never has to keep more than one read's worth, and nothing is left over at the end.
-  claim window.size - result <= @max_read_bytes and @max_read_bytes == old @max_read_bytes
-  claim if is_last { result == window.size }
+  tested claim window.size - result <= @max_read_bytes and @max_read_bytes == old @max_read_bytes
+  tested claim if is_last { result == window.size }
 
   var at: Size = 0
   loop {
@@ -33,6 +38,15 @@ pub fn Parser.feed(edit self, window: [u8], is_last: Bool, visit: fn(Entry)) -> 
 
     at += @skip_to_line(window[at..])
     if at == window.size { return at }
+
+    gathered = @batch.gather(window[at..], @max_read_bytes)
+    if gathered > 0 {
+      visit(:batch(@batch, window[at..]))
+      @is_in_damage = false
+      @line_number += @batch.line_count
+      at += gathered
+      continue
+    }
 
     var lines = Lines(window[at..].first_items(@max_read_bytes + 1))
     shape = @record.scan(edit lines)

@@ -5,17 +5,23 @@ fn parsed_in_steps(input: [u8], step: Int, limit: ByteLimit) -> List<Text> {
   var parser = Parser(limit), entries = List<Text>(), start = 0, end = 0
   loop {
     is_last = end == input.size
-    start += parser.feed(input[start..end], is_last, entry => entries.push(described(entry)))
+    start += parser.feed(input[start..end], is_last, entry => entries.append(described(entry)))
     if is_last { return entries }
     end = min(end + step, input.size)
   }
 }
 
-fn described(entry: Entry) -> Text {
+fn described(entry: Entry) -> List<Text> {
   match entry {
-    :well_formed(found) => concat([found.name, " ", found.letters, " ", found.marks]).utf8_lossy()
-    :malformed(line_number, problem) => "{line_number}: {problem.name}"
+    :batch(batch, text) =>
+      batch.slots[..batch.count].map(slot => spelled(batch.read_in(slot, text)))
+    :well_formed(found) => [spelled(found)]
+    :malformed(line_number, problem) => ["{line_number}: {problem.name}"]
   }
+}
+
+fn spelled(found: Read) -> Text {
+  concat([found.name, " ", found.letters, " ", found.marks]).utf8_lossy()
 }
 
 // Also checks that it makes no difference how the input arrives.

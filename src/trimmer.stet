@@ -1,9 +1,8 @@
 // Decides what becomes of each read, writes what's kept, and counts it.
 import ./adapters { Adapter }
 import ./matcher { Matcher }
-import ./parser { Entry }
 import ./quality { Quality }
-import ./reads { Piece }
+import ./reads { Piece, Read }
 import ./totals { Totals }
 
 pub type Length = Int where it >= 1
@@ -19,27 +18,28 @@ pub fn Trimmer.new(wanted: [Adapter], min_quality: Quality, min_length: Length) 
   Trimmer { matcher: Matcher(wanted), min_quality, min_length, totals: Totals() }
 }
 
+pub fn Trimmer.count_malformed(edit self) {
+  claim @totals.reads == old @totals.reads + 1 and @totals.malformed == old @totals.malformed + 1
+  claim @totals.kept == old @totals.kept
+
+  @totals.add_malformed()
+}
+
 // Returns the piece of the read that was kept, if any.
-pub fn Trimmer.trim(edit self, entry: Entry, edit output: List<u8>) -> Piece? {
-  // All that's ever written is an unbroken piece of a well-formed read, and it's long enough.
+pub fn Trimmer.trim(edit self, original: Read, edit output: List<u8>) -> Piece? {
+  // All that's ever written is an unbroken piece of the read, and it's long enough.
   claim if result is some(kept) {
-    entry is :well_formed(whole)
-      and kept.end <= whole.letters.size
+    kept.end <= original.letters.size
       and kept.end - kept.start >= old @min_length
-      and output == old output + reads.written(whole, kept.start, kept.end)
+      and output == old output + reads.written(original, kept.start, kept.end)
   } else {
     output == old output
   }
 
-  // Each entry is counted once, and as kept only if it was written.
+  // Each read is counted once, and as kept only if it was written.
   claim @totals.reads == old @totals.reads + 1
   claim @totals.kept == old @totals.kept + Int(result is not none)
-  claim @totals.malformed == old @totals.malformed + Int(entry is :malformed(_, _))
-
-  :well_formed(original) = entry else {
-    @totals.add_malformed()
-    return none
-  }
+  claim @totals.malformed == old @totals.malformed
 
   // Adapters come first, since cutting off an unreliable end could leave too little of one to
   // match.

@@ -4,7 +4,7 @@ fn sample_trimmer() -> Trimmer {
 
 fn trimmed(edit trimmer: Trimmer, letters: Str, marks: Str) -> Text {
   var output = List<u8>()
-  _ = trimmer.trim(:well_formed(reads.Read { name: "r", letters, marks }), edit output)
+  _ = trimmer.trim(Read { name: "r", letters, marks }, edit output)
   output.utf8_lossy()
 }
 
@@ -19,12 +19,12 @@ test "an adapter is found even if most of it is unreliable" {
 }
 
 test "each kind of read is counted" {
-  var trimmer = sample_trimmer(), output = List<u8>()
+  var trimmer = sample_trimmer()
   expect trimmed(edit trimmer, "CCT", "III") == "@r\nCCT\n+\nIII\n"
   expect trimmed(edit trimmer, "CCT", "II#") == ""
   expect trimmed(edit trimmer, "AGATCG", "IIIIII") == ""
   expect trimmed(edit trimmer, "", "") == ""
-  expect trimmer.trim(:malformed(1, :no_name), edit output) is none
+  trimmer.count_malformed()
   expect trimmer.totals.report() == """
     total        5
     kept         1
