@@ -2,14 +2,15 @@
 // searched together. It stops at anything unusual, and leaves that to records.stet.
 import masks
 import ./layouts { Layout, LetterCount, block_at, max_letters }
-import ./reads { Read }
+import ./reads { Piece, Read }
 
 pub const max_blocks = max_letters / 64
 
+pub type BlockIndex = Int where 0 <= it < max_blocks
 pub type BlockCount = Int where 0 <= it <= max_blocks
 
 // A read's place in a batch. Its heading, which is `@` and its name, stays in the input.
-pub data Slot { heading_start: Size, heading_end: Size, first_block: BlockCount, size: LetterCount }
+pub data Slot { heading_start: Size, heading_end: Size, first_block: BlockIndex, size: LetterCount }
 
 // Each read's letters and marks begin a block of 64 bytes. The bytes between reads mean nothing.
 pub type Batch {
@@ -93,5 +94,31 @@ pub fn Batch.read_in(self, slot: Slot, text: [u8]) -> Read {
     name: text[slot.heading_start + 1..slot.heading_end],
     letters: @letters[start..start + slot.size],
     marks: @marks[64 + start..64 + start + slot.size],
+  }
+}
+
+// Like `Read.write`, but puts the piece at the start of `room`, and returns how many bytes that
+// took. It copies whole blocks, as many as if nothing were cut, so it may change later bytes too.
+pub inline fn Batch.write(self, slot: Slot, piece: Piece, text: [u8], edit room: [u8]) -> Size {
+  heading_size = slot.heading_end - slot.heading_start
+  copy_blocks(text[slot.heading_start..], heading_size, edit room)
+  room[heading_size] = '\n'
+
+  start = 64 * slot.first_block + piece.start
+  letters_at = heading_size + 1
+  copy_blocks(@letters[start..], slot.size - piece.start, edit room[letters_at..])
+  room.store_le32(letters_at + piece.size(), "\n+\n_".bytes.load_le32(0))
+
+  marks_at = letters_at + piece.size() + 3
+  copy_blocks(@marks[64 + start..], slot.size - piece.start, edit room[marks_at..])
+  room[marks_at + piece.size()] = '\n'
+  marks_at + piece.size() + 1
+}
+
+inline fn copy_blocks(from: [u8], size: Int, edit to: [u8]) {
+  var at = 0
+  while at < size {
+    to[at..at + 64].copy_from(block_at(from, at))
+    at += 64
   }
 }

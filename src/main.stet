@@ -50,9 +50,7 @@ fn trim_all(options: Options, write: fn([u8]) fails io.Error) -> Totals {
     is_last = available < wanted
     used = stream.feed(input.buffered(), is_last, entry => {
       match entry {
-        :batch(batch, text) => for slot in batch.slots[..batch.count] {
-          _ = cutter.trim(batch.read_in(slot, text), edit output)
-        }
+        :batch(batch, text) => cutter.trim_batch(batch, text, edit output)
         :well_formed(original) => _ = cutter.trim(original, edit output)
         :malformed(line_number, problem) => {
           cutter.count_malformed()

@@ -13,6 +13,8 @@
 // Each word of 64 positions knows how much of its read is left, so a row can span several reads.
 import masks
 import ./adapters { Adapter }
+import ./batches { Batch, max_blocks }
+import ./layouts { LetterCount, block_at }
 
 const bases = "actg"  // in the order of their bits 2 and 1
 const all_ones = u64.max_value()
@@ -98,6 +100,58 @@ pub simd fn Matcher.earliest_match(edit self, letters: [u8]) -> Size {
   }
 
   letters.size
+}
+
+// Does the same for each read of a batch.
+pub simd fn Matcher.earliest_matches(
+  edit self,
+  batch: Batch,
+  edit cuts: [LetterCount; max_blocks],
+) {
+  slots = batch.slots[..batch.count]
+  if @patterns.is_empty() {
+    for index, slot in slots { cuts[index] = slot.size }
+    return
+  }
+
+  @words.load(batch, max_blocks + row_words + @planes.size)
+
+  // The extra words are for a read that has no match, and nor has any after it.
+  var starts = [u64(0); 2 * max_blocks + 1], has_match = u64(0)
+  for first_word in 0..batch.block_count by row_words {
+    row = @matches(first_word)
+    starts[first_word..first_word + row_words].copy_from(row)
+    var lanes = u64(0)
+    for lane in 0..row_words {
+      lanes |= if row[lane] != 0 { u64(1) << lane } else { 0 }
+    }
+
+    has_match |= lanes <<% first_word
+  }
+
+  // The next match may be in a later read, and is then past this one's end.
+  for index, slot in slots {
+    words = (has_match >> slot.first_block).trailing_zeros()
+    cuts[index] = min(64 * words + starts[slot.first_block + words].trailing_zeros(), slot.size)
+  }
+}
+
+inline fn Words.load(edit self, batch: Batch, size: Size) {
+  if @left.size < size { @grow_to(size) }
+
+  // Of the letters that a batch can have, only N has bit 3.
+  for word in 0..batch.block_count {
+    block = block_at(batch.letters, 64 * word)
+    @low[word] = masks.bitmask_x64(at => block[at] & 2 != 0)
+    @high[word] = masks.bitmask_x64(at => block[at] & 4 != 0)
+    @other[word] = masks.bitmask_x64(at => block[at] & 8 != 0)
+  }
+
+  for slot in batch.slots[..batch.count] {
+    for word in 0..slot.size.ceil_div(64) { @left[slot.first_block + word] = slot.size - 64 * word }
+  }
+
+  @left[batch.block_count..batch.block_count + row_words].fill(0)
 }
 
 fn Words.grow_to(edit self, size: Size) {

@@ -41,7 +41,7 @@ pub fn Parser.feed(edit self, window: [u8], is_last: Bool, visit: fn(Entry)) -> 
 
     gathered = @batch.gather(window[at..], @max_read_bytes)
     if gathered > 0 {
-      visit(:batch(@batch, window[at..]))
+      visit(:batch(@batch, window[at..at + gathered + 64]))
       @is_in_damage = false
       @line_number += @batch.line_count
       at += gathered

@@ -31,6 +31,25 @@ pub fn Totals.add_well_formed(edit self, size: Size, has_adapter: Bool, kept_siz
   }
 }
 
+// Counts well-formed reads.
+pub fn Totals.add_batch(
+  edit self,
+  reads: Size,
+  kept: Size,
+  with_adapter: Size,
+  letters_in: Size,
+  letters_out: Size,
+) {
+  require kept <= reads
+
+  @reads += reads
+  @kept += kept
+  @dropped += reads - kept
+  @with_adapter += with_adapter
+  @letters_in += letters_in
+  @letters_out += letters_out
+}
+
 pub fn Totals.report(self) -> Text {
   """
     total        {@reads}

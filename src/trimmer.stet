@@ -1,5 +1,8 @@
 // Decides what becomes of each read, writes what's kept, and counts it.
+import masks
 import ./adapters { Adapter }
+import ./batches { Batch, Slot, max_blocks }
+import ./layouts { LetterCount, block_at }
 import ./matcher { Matcher }
 import ./quality { Quality }
 import ./reads { Piece, Read }
@@ -50,6 +53,47 @@ pub fn Trimmer.trim(edit self, original: Read, edit output: List<u8>) -> Piece? 
   size = original.letters.size
   @totals.add_well_formed(size, cut < size, piece.map(kept => kept.size()))
   piece
+}
+
+// Does what `trim` would for each read of a batch that was gathered from `text`.
+pub simd fn Trimmer.trim_batch(edit self, batch: Batch, text: [u8], edit output: List<u8>) {
+  var cuts: [LetterCount; max_blocks] = [0; max_blocks]
+  @matcher.earliest_matches(batch, edit cuts)
+
+  // A read never grows, and only its last block of marks can overshoot.
+  var end = output.size
+  output.grow_by(text.size, 0)
+  edit room = output[..]
+  var kept = 0, with_adapter = 0, letters_in = 0, letters_out = 0
+  for index, slot in batch.slots[..batch.count] {
+    cut = cuts[index]
+    piece = reliable_piece_in(batch, slot, cut, @min_quality)
+
+    // Whether a read is kept is hard to predict, so it's written anyway, and may be overwritten.
+    written = batch.write(slot, piece, text, edit room[end..])
+    is_kept = Int(piece.size() >= @min_length)
+    end += is_kept * written
+    kept += is_kept
+    with_adapter += Int(cut < slot.size)
+    letters_in += slot.size
+    letters_out += is_kept * piece.size()
+  }
+
+  output.truncate(end)
+  @totals.add_batch(batch.count, kept, with_adapter, letters_in, letters_out)
+}
+
+// Usually the first letter is reliable, and so is one of the last 64 before the cut.
+inline fn reliable_piece_in(batch: Batch, slot: Slot, cut: LetterCount, minimum: Quality) -> Piece {
+  lowest_mark = u8(minimum) + '!'
+  start = 64 + 64 * slot.first_block
+  last_marks = block_at(batch.marks, start + cut - 64)
+  unreliable = masks.bitmask_x64(at => last_marks[at] >= lowest_mark).leading_zeros()
+  if unreliable < 64 and batch.marks[start] >= lowest_mark {
+    return Piece { start: 0, end: max(cut - unreliable, 0) }
+  }
+
+  quality.reliable_piece(batch.marks[start..start + cut], minimum)
 }
 
 fn piece_to_keep(marks: [u8], cut: Size, min_quality: Quality, min_length: Length) -> Piece? {

@@ -1,3 +1,7 @@
+import random
+import ./parser { Parser }
+import ./samples
+
 fn sample_trimmer() -> Trimmer {
   Trimmer([Adapter { sequence: "AGATCG", mismatches: 1, min_overlap: 3 }], 20, 3)
 }
@@ -34,4 +38,31 @@ test "each kind of read is counted" {
     letters_in   12
     letters_out  3
     """
+}
+
+// One Trimmer takes all of the batches, so that what one leaves behind could spoil the next.
+test "a batch is trimmed as its reads would be, one at a time" (seed: u64) {
+  var rng = random.new(seed)
+  settings = samples.drawn_settings(edit rng)
+  input = samples.drawn_run(edit rng, settings.wanted, 80)
+  var fast = Trimmer(settings.wanted, settings.min_quality, settings.min_length)
+  var slow = copy fast, fast_output = List<u8>(), slow_output = List<u8>()
+  var stream = Parser(1 << 24)
+  _ = stream.feed(input, true, entry => if entry is :batch(batch, text) {
+    fast.trim_batch(batch, text, edit fast_output)
+    for slot in batch.slots[..batch.count] {
+      _ = slow.trim(batch.read_in(slot, text), edit slow_output)
+    }
+  })
+
+  expect fast_output == slow_output and fast.totals == slow.totals
+}
+
+test "a match doesn't run on into the next read of a batch" {
+  input = "@a\n{"C".repeat(62)}AG\n+\n{"I".repeat(64)}\n@b\nATCGCC\n+\nIIIIII\n"
+  var trimmer = sample_trimmer(), batch = Batch(), output = List<u8>()
+  text = "{input}@{"x".repeat(64)}"
+  expect batch.gather(text, 1000) == input.size
+  trimmer.trim_batch(batch, text, edit output)
+  expect output == input.bytes
 }
