@@ -1,11 +1,13 @@
-// The command. This is the only module that reads or writes anything.
+// The command: its options, its totals and its exit codes.
 import cli
 import io
 import ./adapters { Adapter }
-import ./parser { Parser }
+import ./parser
 import ./quality
+import ./runs { ReadFailed }
+import ./stream { Settings }
 import ./totals { Totals }
-import ./trimmer { Trimmer }
+import ./trimmer
 
 // Cuts adapters and unreliable ends off DNA reads, and prints totals on standard error.
 data Options {
@@ -28,54 +30,28 @@ Options is cli.Cli {
   min_length as "-m --min-length"
 }
 
-fn Options.wanted_adapters(self) -> List<Adapter> {
-  // A whole adapter is always enough, even if it's shorter than --min-overlap.
-  @adapter.map(sequence => Adapter {
-    sequence,
-    mismatches: @mismatches,
-    min_overlap: min(@min_overlap, sequence.size),
-  })
+fn Options.settings(self) -> Settings {
+  Settings {
+    // A whole adapter is always enough, even if it's shorter than --min-overlap.
+    wanted: @adapter.map(sequence => Adapter {
+      sequence,
+      mismatches: @mismatches,
+      min_overlap: min(@min_overlap, sequence.size),
+    }),
+    min_quality: @min_quality,
+    min_length: @min_length,
+    max_read_bytes: @max_read_bytes,
+  }
 }
 
-// Any other io.Error comes from the output.
-type ReadFailed { cause: io.Error }
-
-fn trim_all(options: Options, write: fn([u8]) fails io.Error) -> Totals {
-  var input = io.reader_or_stdin(options.file?.path()) catch cause { fail ReadFailed { cause } }
-  var stream = Parser(options.max_read_bytes)
-  var cutter = Trimmer(options.wanted_adapters(), options.min_quality, options.min_length)
-  var output = List<u8>(), warnings = "", wanted = 1
-  loop {
-    available = input.fill(wanted) catch cause { fail ReadFailed { cause } }
-    is_last = available < wanted
-    used = stream.feed(input.buffered(), is_last, entry => {
-      match entry {
-        :batch(batch, text) => cutter.trim_batch(batch, text, edit output)
-        :well_formed(original) => _ = cutter.trim(original, edit output)
-        :malformed(line_number, problem) => {
-          cutter.count_malformed()
-          warnings.add("readtrim: line {line_number}: malformed read: {problem.message}\n")
-        }
-      }
-    })
-
-    write(output)
-    output.clear()
-    if not warnings.is_empty() { io.print_error(warnings.trim_end()) }
-    warnings.clear()
-    if is_last { return cutter.totals }
-
-    // An unfinished read is scanned again from its start. Doubling keeps that work linear.
-    input.skip(used)
-    wanted = min(2 * (available - used), options.max_read_bytes) + 1
-  }
+fn trim_all(options: Options) -> Totals {
+  input = io.reader_or_stdin(options.file?.path()) catch cause { fail ReadFailed { cause } }
+  runs.trim_in_order(input, options.settings())
 }
 
 fn main() -> u8 {
   options = cli.read<Options>("readtrim") catch e { return cli.report(e) }
-
-  var counts = Totals()
-  io.with_stdout(write => { counts = trim_all(options, write) }) catch e {
+  counts = trim_all(options) catch e {
     return match e {
       ReadFailed(failure) => io.report(2, "readtrim: {failure.cause}")
       io.Error(cause) => io.report(3, "readtrim: can't write the output: {cause}")

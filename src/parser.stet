@@ -13,7 +13,7 @@ pub type Entry =
   | malformed(line_number: Int, Problem)
 
 pub type Parser {
-  max_read_bytes: ByteLimit,
+  pub readonly max_read_bytes: ByteLimit,
   batch: Batch = Batch(),
   record: Unwrapped = Unwrapped {},
   line_number: Int = 1,

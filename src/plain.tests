@@ -1,9 +1,8 @@
 // A slow and obvious version of the whole command, for tests to compare the fast code with. It
 // holds all of the input, takes a byte at a time, and mustn't call the code that it checks.
-import ./adapters { Adapter }
+import ./adapters
 import ./records { Problem }
-
-pub data Settings { wanted: List<Adapter>, min_quality: Int, min_length: Int, max_read_bytes: Int }
+import ./stream { Settings }
 
 pub data Record { name: List<u8>, letters: List<u8>, marks: List<u8> }
 pub type Found = well_formed(Record) | malformed(line_number: Int, Problem)

@@ -2,7 +2,7 @@
 // lack.
 import random { Rng }
 import ./adapters { Adapter }
-import ./plain { Settings }
+import ./stream { Settings }
 
 fn one_of(edit rng: Rng, choices: [Int]) -> Int { choices[rng.below(choices.size)] }
 
