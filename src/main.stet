@@ -1,12 +1,13 @@
 // The command: its options, its totals and its exit codes.
 import cli
+import cores
 import io
 import ./adapters { Adapter }
 import ./parser
+import ./parts { Plan }
 import ./quality
 import ./runs { ReadFailed }
 import ./stream { Settings }
-import ./totals { Totals }
 import ./trimmer
 
 // Cuts adapters and unreliable ends off DNA reads, and prints totals on standard error.
@@ -44,14 +45,13 @@ fn Options.settings(self) -> Settings {
   }
 }
 
-fn trim_all(options: Options) -> Totals {
-  input = io.reader_or_stdin(options.file?.path()) catch cause { fail ReadFailed { cause } }
-  runs.trim_in_order(input, options.settings())
+fn main() -> u8 {
+  run(Plan { core_count: cores.count(), part_size: 256 * 1024, overlap: 2048 })
 }
 
-fn main() -> u8 {
+fn run(plan: Plan) -> u8 {
   options = cli.read<Options>("readtrim") catch e { return cli.report(e) }
-  counts = trim_all(options) catch e {
+  counts = runs.trim(options.file?.path(), options.settings(), plan) catch e {
     return match e {
       ReadFailed(failure) => io.report(2, "readtrim: {failure.cause}")
       io.Error(cause) => io.report(3, "readtrim: can't write the output: {cause}")

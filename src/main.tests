@@ -140,15 +140,33 @@ fn arguments_for(settings: Settings) -> Text {
   text
 }
 
+fn plain_result(input: Str, settings: Settings) -> CommandResult {
+  (stdout, stderr) = plain.run(input, settings)
+  CommandResult { exit_code: Int(stderr.starts_with("readtrim")), stdout, stderr }
+}
+
 test "a damaged run gives what the plain version does" (seed: u64) with scenarios {
   var rng = random.new(seed)
   settings = samples.drawn_settings(edit rng)
   input = samples.drawn_run(edit rng, settings.wanted, 50)
-  (stdout, stderr) = plain.run(input, settings)
-  expected = CommandResult { exit_code: Int(stderr.starts_with("readtrim")), stdout, stderr }
+  expected = plain_result(input, settings)
   with_tool(() => {
     write_file("run", input)
     expect run_command("{arguments_for(settings)} run") == expected
     expect run_command(arguments_for(settings), input: input) == expected
+  })
+}
+
+fn run_in_small_parts() -> u8 { run(Plan { core_count: 3, part_size: 400, overlap: 200 }) }
+
+test "cores that finish in any order write a file's reads in order" (seed: u64) with scenarios {
+  var rng = random.new(seed)
+  settings = samples.drawn_settings(edit rng)
+  input = samples.drawn_run(edit rng, settings.wanted, 30)
+  expected = plain_result(input, settings)
+  simulate(only: [], () => {
+    scenarios.run(run_in_small_parts, autostart: false, files: [("run", input)], () => {
+      expect run_command("{arguments_for(settings)} run") == expected
+    })
   })
 }

@@ -12,13 +12,18 @@ pub type Entry =
   | well_formed(Read)
   | malformed(line_number: Int, Problem)
 
-pub type Parser {
-  pub readonly max_read_bytes: ByteLimit,
-  batch: Batch = Batch(),
-  record: Unwrapped = Unwrapped {},
+// All that the parser remembers of the input that it has finished with.
+pub data Place {
   line_number: Int = 1,
   is_in_damage: Bool = false,      // the last record was broken, and no other has begun since
   is_skipping_line: Bool = false,  // the rest of this line belongs to a broken record
+}
+
+pub type Parser {
+  pub readonly max_read_bytes: ByteLimit,
+  pub place: Place = Place {},
+  batch: Batch = Batch(),
+  record: Unwrapped = Unwrapped {},
 }
 
 pub fn Parser.new(max_read_bytes: ByteLimit) -> Parser { Parser { max_read_bytes } }
@@ -34,7 +39,7 @@ pub fn Parser.feed(edit self, window: [u8], is_last: Bool, visit: fn(Entry)) -> 
 
   var at: Size = 0
   loop {
-    decreases 2 * (window.size - at) + Int(not @is_skipping_line)
+    decreases 2 * (window.size - at) + Int(not @place.is_skipping_line)
 
     at += @skip_to_line(window[at..])
     if at == window.size { return at }
@@ -42,8 +47,8 @@ pub fn Parser.feed(edit self, window: [u8], is_last: Bool, visit: fn(Entry)) -> 
     gathered = @batch.gather(window[at..], @max_read_bytes)
     if gathered > 0 {
       visit(:batch(@batch, window[at..at + gathered + 64]))
-      @is_in_damage = false
-      @line_number += @batch.line_count
+      @place.is_in_damage = false
+      @place.line_number += @batch.line_count
       at += gathered
       continue
     }
@@ -62,11 +67,11 @@ pub fn Parser.feed(edit self, window: [u8], is_last: Bool, visit: fn(Entry)) -> 
             @give_up(:bad_mark, true, visit)
             continue
           }
-          some(problem) => visit(:malformed(@line_number, problem))
+          some(problem) => visit(:malformed(@place.line_number, problem))
         }
 
-        @is_in_damage = false
-        @line_number += lines.breaks_passed
+        @place.is_in_damage = false
+        @place.line_number += lines.breaks_passed
         at += lines.at
       }
       :framed(_) => @give_up(:too_large, true, visit)
@@ -80,18 +85,31 @@ pub fn Parser.feed(edit self, window: [u8], is_last: Bool, visit: fn(Entry)) -> 
 // Skips only a broken record's first line, since what looked like its marks may be the next read.
 // Its other lines are then tried in turn, and don't count again unless they start like a read.
 fn Parser.give_up(edit self, problem: Problem, starts_like_a_read: Bool, visit: fn(Entry)) {
-  if starts_like_a_read or not @is_in_damage { visit(:malformed(@line_number, problem)) }
-  @is_in_damage = true
-  @is_skipping_line = true
+  if starts_like_a_read or not @place.is_in_damage {
+    visit(:malformed(@place.line_number, problem))
+  }
+
+  @place.is_in_damage = true
+  @place.is_skipping_line = true
 }
 
 // Returns where the next line that may begin a record is, or the size of the text.
 inline fn Parser.skip_to_line(edit self, text: [u8]) -> Size {
-  start = if @is_skipping_line { text.find_or_end('\n') } else { 0 }
-  if start < text.size { @is_skipping_line = false }
+  start = if @place.is_skipping_line { text.find_or_end('\n') } else { 0 }
+  if start < text.size { @place.is_skipping_line = false }
 
   var lines = Lines(text[start..])
   lines.skip_breaks()
-  @line_number += lines.breaks_passed
+  @place.line_number += lines.breaks_passed
   start + lines.at
+}
+
+// Returns the first line that looks like the start of a read, not counting the text's first.
+pub fn Parser.guess_start(edit self, text: [u8]) -> Size? {
+  var at: Size = 0
+  loop {
+    at += 1 + try text[at..].find_bytes("\n@")
+    var lines = Lines(text[at..])
+    if @record.scan(edit lines) is :framed(_) and not lines.is_at_end() { return at }
+  }
 }

@@ -1,12 +1,30 @@
 // Trims a whole run: reads it, and writes the results.
+import cores
 import io
+import ./parts { Joiner, Plan }
 import ./stream { Fault, Results, Settings, Stream }
 import ./totals { Totals }
+import ./turns { Dealer, Turns }
 
 // Any other io.Error comes from the output.
 pub data ReadFailed { cause: io.Error }
 
-pub fn trim_in_order(take input: io.Reader, settings: Settings) -> Totals {
+// Reads standard input if there's no path. Only a file can be read in parts.
+pub fn trim(path: Path?, settings: Settings, plan: Plan) -> Totals {
+  opened = (if path is some(name) { some(io.open(name)) } else { io.open_stdin() }) catch cause {
+    fail ReadFailed { cause }
+  }
+
+  file = take opened else return trim_in_order(io.stdin(), settings)
+  stat = file.stat() catch cause { fail ReadFailed { cause } }
+  if stat.kind is :file and stat.size > plan.part_size {
+    trim_in_parts(file, stat.size, settings, plan)
+  } else {
+    trim_in_order(file.into_reader(), settings)
+  }
+}
+
+fn trim_in_order(take input: io.Reader, settings: Settings) -> Totals {
   var trimming = Stream(settings), results = Results {}
   loop {
     available = input.fill(trimming.wanted) catch cause { fail ReadFailed { cause } }
@@ -15,6 +33,40 @@ pub fn trim_in_order(take input: io.Reader, settings: Settings) -> Totals {
     write(results)
     if is_last { return trimming.totals() }
   }
+}
+
+fn trim_in_parts(file: io.File, size: Size, settings: Settings, plan: Plan) -> Totals {
+  part_count = size.ceil_div(plan.part_size)
+  core_count = min(plan.core_count, part_count)
+  with Turns = Dealer(part_count, core_count, Joiner(settings, plan.part_size)) {
+    cores.each(core_count, core => trim_parts(core, file, size, settings, plan))
+    var joiner = Turns.finish()
+    joiner.finish(size, (offset, edit window) => load(file, offset, edit window), write)
+  }
+}
+
+fn trim_parts(core: Size, file: io.File, size: Size, settings: Settings, plan: Plan) {
+  var trimming = Stream(settings), buffer = List.filled(plan.part_size + plan.overlap, u8(0))
+  loop {
+    var part = turns.next_part(core) else return
+    offset = part.number * plan.part_size
+    edit window = buffer.first_items(size - offset)
+    load(file, offset, edit window)
+    part.trim(edit trimming, window, offset, plan.part_size)
+
+    var next = Turns.hand_in(part)
+    loop {
+      var turn = take next else break
+      turn.joiner.join(edit turn.part, (at, edit into) => load(file, at, edit into), write)
+      next = Turns.end_turn(turn)
+    }
+  }
+}
+
+// A file that has become shorter fails as it does in an io.Reader.
+fn load(file: io.File, offset: Size, edit window: [u8]) {
+  size = file.read_at(offset, edit window) catch cause { fail ReadFailed { cause } }
+  if size < window.size { fail ReadFailed { cause: file.error(:busy) } }
 }
 
 fn write(results: Results) {

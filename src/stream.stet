@@ -1,6 +1,6 @@
 // Parses and trims consecutive windows of input, and collects what's to be written.
 import ./adapters { Adapter }
-import ./parser { ByteLimit, Parser }
+import ./parser { ByteLimit, Parser, Place }
 import ./quality { Quality }
 import ./records { Problem }
 import ./totals { Totals }
@@ -15,6 +15,9 @@ pub data Settings {
 
 pub data Fault { line_number: Int, problem: Problem }
 pub data Results { output: List<u8> = [], faults: List<Fault> = [] }
+
+// All that a stream has to show for its input, besides the results.
+pub data Progress { place: Place, totals: Totals }
 
 pub type Stream {
   parser: Parser,
@@ -48,4 +51,25 @@ pub fn Stream.feed(edit self, window: [u8], is_last: Bool, edit results: Results
   // An unfinished read is scanned again from its start. Doubling keeps that work linear.
   @wanted = min(2 * (window.size - used), @parser.max_read_bytes) + 1
   used
+}
+
+pub fn Stream.guess_start(edit self, text: [u8]) -> Size? { @parser.guess_start(text) }
+
+// Makes the stream as new, and returns how far it had come.
+pub fn Stream.restart(edit self) -> Progress {
+  @wanted = 1
+  Progress { place: replace(edit @parser.place, Place {}), totals: @trimmer.take_totals() }
+}
+
+// Passes over input that a new stream was fed, and renumbers the lines in its results. Returns
+// false, and does nothing, if this one could have made something else of that input.
+pub fn Stream.skip(edit self, progress: Progress, edit results: Results) -> Bool {
+  lines_before = @parser.place.line_number - 1
+  if @parser.place != (Place { line_number: lines_before + 1 }) { return false }
+
+  for edit fault in results.faults { fault.line_number += lines_before }
+  @parser.place = Place { ..progress.place, line_number: lines_before + progress.place.line_number }
+  @trimmer.add_totals(progress.totals)
+  @wanted = 1
+  true
 }

@@ -50,6 +50,16 @@ pub fn Totals.add_batch(
   @letters_out += letters_out
 }
 
+pub fn Totals.add(edit self, more: Totals) {
+  @reads += more.reads
+  @kept += more.kept
+  @dropped += more.dropped
+  @malformed += more.malformed
+  @with_adapter += more.with_adapter
+  @letters_in += more.letters_in
+  @letters_out += more.letters_out
+}
+
 pub fn Totals.report(self) -> Text {
   """
     total        {@reads}

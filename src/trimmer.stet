@@ -21,6 +21,10 @@ pub fn Trimmer.new(wanted: [Adapter], min_quality: Quality, min_length: Length) 
   Trimmer { matcher: Matcher(wanted), min_quality, min_length, totals: Totals() }
 }
 
+pub fn Trimmer.take_totals(edit self) -> Totals { replace(edit @totals, Totals()) }
+
+pub fn Trimmer.add_totals(edit self, more: Totals) { @totals.add(more) }
+
 pub fn Trimmer.count_malformed(edit self) {
   claim @totals.reads == old @totals.reads + 1 and @totals.malformed == old @totals.malformed + 1
   claim @totals.kept == old @totals.kept

@@ -1,0 +1,64 @@
+import random
+import ./samples
+
+const keep_all = Settings { wanted: [], min_quality: 0, min_length: 1, max_read_bytes: 1 << 24 }
+
+fn Results.add(edit self, more: Results) {
+  @output.extend(more.output)
+  @faults.extend(more.faults)
+}
+
+fn load(input: [u8], at: Size, edit window: [u8], edit loaded: Int) {
+  window.copy_from(input[at..at + window.size])
+  loaded += window.size
+}
+
+// Checks that parts give what one window does, and returns how many bytes the joiner read itself.
+fn bytes_read_again(input: [u8], settings: Settings, part_size: Size, overlap: Size) -> Int {
+  var trimming = Stream(settings), joiner = Joiner(settings, part_size), part = Part { core: 0 }
+  var written = Results {}, loaded = 0
+  for offset in 0..input.size by part_size {
+    part.trim(edit trimming, input[offset..].first_items(part_size + overlap), offset, part_size)
+    joiner.join(
+      edit part,
+      (at, edit window) => load(input, at, edit window, edit loaded),
+      results => written.add(results),
+    )
+  }
+
+  counts = joiner.finish(
+    input.size,
+    (at, edit window) => load(input, at, edit window, edit loaded),
+    results => written.add(results),
+  )
+
+  var whole = Stream(settings), expected = Results {}
+  _ = whole.feed(input, true, edit expected)
+  expect written == expected and counts == whole.totals()
+  loaded
+}
+
+test "parts of a damaged run join to what one window gives" (seed: u64) {
+  var rng = random.new(seed)
+  settings = samples.drawn_settings(edit rng)
+  input = samples.drawn_run(edit rng, settings.wanted, 40)
+  _ = bytes_read_again(input, settings, 20 + rng.below(2000), rng.below(1000))
+}
+
+test "a part may begin anywhere, even in marks that look like reads" {
+  disguised = "@a\n{"A".repeat(15)}\n+\n{"@b\nA\n+\nI\n".repeat(3)}"
+  input = "\n@c\nCC\n+\nII\n{disguised}@short\nACGT\n+\nI\n@d\nG\n+\n@\n@\n{disguised}@e\nT\n+\nI"
+  for part_size in 1..input.size {
+    for overlap in [0, 12, 60] { _ = bytes_read_again(input, keep_all, part_size, overlap) }
+  }
+}
+
+test "the joiner reads only the last of a run of ordinary reads" {
+  record = "@r\nACGTAC\nGT\n+\n@IIIII\n@I\n"
+  expect bytes_read_again(record.repeat(100), keep_all, 200, 2 * record.size + 1) == record.size
+}
+
+test "a long read full of false starts isn't scanned again for each part" {
+  input = "@long\n{"A".repeat(10_000)}\n+\n{"@b\nA\n+\nI\n".repeat(2000)}"
+  expect bytes_read_again(input, keep_all, 100, 20) < 8 * input.size
+}

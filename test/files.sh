@@ -1,0 +1,62 @@
+#!/bin/sh
+# Gives the built program, $PROGRAM, files that are large enough to be trimmed on several cores.
+set -eu
+
+trim() { "$PROGRAM" -a AGATCGGAAGAGC "$@"; }
+
+repeated() { head -c "$2" /dev/zero | tr '\0' "$1"; }
+
+# Prints wrapped reads with numbered names and several sizes. One in 5,000 has a mark too few.
+numbered_reads() {
+  awk -v count="$1" 'BEGIN {
+    letters = "CCTTGGCCTTGGCCTTGGCCTTGGCCTTGG"; marks = "@IIIIIIIIIIIIIIIIIIIIIIIIIIII#"
+    for (n = 1; n <= count; n++) {
+      size = 1 + int(n / 1000) % 13
+      printf "@r %d\n%s\n%s\n+\n", n, letters, substr("AGATCGGAAGAGC", 1, size)
+      printf "%s\n%s\n", marks, substr("@IIIIIIIIIIII", 1, size - (n % 5000 == 0))
+    }
+  }'
+}
+
+# In the middle are the largest read that's allowed, and one that's too large.
+{
+  numbered_reads 200000
+  for name in ab abc; do
+    echo @$name; repeated C 8388604; printf '\n+\n'; repeated I 8388604; echo
+  done
+  numbered_reads 200000
+} > run
+
+# A pipe is read in order on one core. The exit code of 1 is for the malformed reads.
+code=0
+cat run | trim > expected 2> expected_err || code=$?
+[ $code = 1 ]
+grep -qx 'total  *400002' expected_err
+grep -qx 'malformed  *81' expected_err
+
+expect_same() {
+  code=0
+  trim "$@" > out 2> err || code=$?
+  [ $code = 1 ]
+  cmp expected out
+  cmp expected_err err
+}
+
+for cores in 1 2 7; do
+  export STET_CORES=$cores
+  expect_same run
+  expect_same < run
+done
+
+# With a slow reader, the cores run out of parts to fill, and have to be woken.
+trim run 2> err | { sleep 1; cmp expected -; }
+
+# If the output fails, all of the cores stop.
+{ trim run 2> err || echo $? > code; } | head -n 1 > out
+[ "$(cat code)" = 141 ]
+if [ -e /dev/full ]; then
+  code=0
+  trim run > /dev/full 2> err || code=$?
+  [ $code = 3 ]
+  grep -q "can't write the output" err
+fi
