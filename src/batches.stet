@@ -18,6 +18,7 @@ pub type Batch {
   pub readonly marks: [u8; max_letters + 128] = [0; max_letters + 128],  // after one spare block
   pub readonly slots: [Slot; max_blocks] =
     [Slot { heading_start: 0, heading_end: 0, first_block: 0, size: 0 }; max_blocks],
+  pub readonly places: [Piece; max_blocks] = [Piece { start: 0, end: 0 }; max_blocks],
   pub readonly count: BlockCount = 0,
   pub readonly block_count: BlockCount = 0,
   pub readonly line_count: Size = 0,
@@ -63,6 +64,7 @@ pub simd fn Batch.gather(edit self, text: [u8], max_read_bytes: Int) -> Size {
       size: @layout.letter_count,
     }
 
+    @places[count] = Piece { start: 64 * block_count, end: 64 * block_count + @layout.letter_count }
     count += 1
     block_count += blocks
     line_count += @layout.line_count

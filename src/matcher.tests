@@ -84,9 +84,37 @@ test "finds an adapter at every position, across words and rows" {
 }
 
 test "the last mismatch that's allowed matches, and one more doesn't" {
-  mismatches = each(0, 1, 2, 3, 4, 5, 127, 128, 255)
+  mismatches = each(0, 1, 2, 3, 4, 5, 7, 8, 15, 16, 127, 128, 255)
   var matcher =
     Matcher([Adapter { sequence: "A".repeat(320), mismatches: u8(mismatches), min_overlap: 320 }])
   expect matcher.earliest_match("A".repeat(320 - mismatches) + "C".repeat(mismatches)) == 0
   expect matcher.earliest_match("A".repeat(319 - mismatches) + "C".repeat(mismatches + 1)) == 320
+
+  // The sieve sees only the first letters, and may count two mismatches in a row as one.
+  expect matcher.earliest_match("C".repeat(mismatches) + "A".repeat(320 - mismatches)) == 0
+  if mismatches <= 160 {
+    expect matcher.earliest_match("CA".repeat(mismatches) + "A".repeat(320 - 2 * mismatches)) == 0
+  }
+}
+
+test "finds an adapter where one round of words ends and the next begins" {
+  var matcher =
+    Matcher([Adapter { sequence: "AGACCGGAAGAGCACACGTC", mismatches: 0, min_overlap: 3 }])
+  for start in round_words * word_step - 30..round_words * word_step + 30 {
+    expect matcher.earliest_match("{"T".repeat(start)}AGACCGGAAGAGCACACGTC{"T".repeat(70)}")
+      == start
+  }
+}
+
+test "the sieve leaves few of a random read's starts to be compared" {
+  var rng = random.new(1), words = Words {}, next = Cursor { owner: 0, at: 0 }
+  letters = drawn(edit rng, "ACGT", 3000)
+  count = words.load(letters, [Piece { start: 0, end: letters.size }], edit next)
+  adapter = Adapter {
+    sequence: "CTGTCTCTTATACACATCT",
+    mismatches: each(0, 3, 4, 5, 6),
+    min_overlap: 9,
+  }
+
+  expect words.sift(count, [Sieve(adapter)]).count_ones() <= 10
 }

@@ -61,8 +61,8 @@ pub fn Trimmer.trim(edit self, original: Read, edit output: List<u8>) -> Piece? 
 
 // Does what `trim` would for each read of a batch that was gathered from `text`.
 pub simd fn Trimmer.trim_batch(edit self, batch: Batch, text: [u8], edit output: List<u8>) {
-  var cuts: [LetterCount; max_blocks] = [0; max_blocks]
-  @matcher.earliest_matches(batch, edit cuts)
+  var cuts: [Size; max_blocks] = [0; max_blocks]
+  @matcher.earliest_matches(batch.letters, batch.places[..batch.count], edit cuts[..batch.count])
 
   // A read never grows, and only its last block of marks can overshoot.
   var end = output.size
@@ -70,7 +70,7 @@ pub simd fn Trimmer.trim_batch(edit self, batch: Batch, text: [u8], edit output:
   edit room = output[..]
   var kept = 0, with_adapter = 0, letters_in = 0, letters_out = 0
   for index, slot in batch.slots[..batch.count] {
-    cut = cuts[index]
+    cut = cuts[index] - 64 * slot.first_block
     piece = reliable_piece_in(batch, slot, cut, @min_quality)
 
     // Whether a read is kept is hard to predict, so it's written anyway, and may be overwritten.
