@@ -1,27 +1,32 @@
 // The parser's fast path, which unwraps a run of ordinary reads side by side, so that they can be
 // searched together. It stops at anything unusual, and leaves that to records.stet.
+import hint
 import masks
-import ./layouts { Layout, LetterCount, block_at, max_letters }
+import ./layouts { Layout, block_at, max_letters }
 import ./reads { Piece, Read }
 
-pub const max_blocks = max_letters / 64
+pub const max_reads = max_letters / 64
 
-pub type BlockIndex = Int where 0 <= it < max_blocks
-pub type BlockCount = Int where 0 <= it <= max_blocks
+// A block may be loaded or stored this far beyond a batch's letters or marks.
+const slack = 256
 
-// A read's place in a batch. Its heading, which is `@` and its name, stays in the input.
-pub data Slot { heading_start: Size, heading_end: Size, first_block: BlockIndex, size: LetterCount }
+pub type ReadCount = Int where 0 <= it <= max_reads
+pub type Position = Int where 0 <= it <= max_letters
 
 // Each read's letters and marks begin a block of 64 bytes. The bytes between reads mean nothing.
 pub type Batch {
-  pub readonly letters: [u8; max_letters + 64] = [0; max_letters + 64],
-  pub readonly marks: [u8; max_letters + 128] = [0; max_letters + 128],  // after one spare block
-  pub readonly slots: [Slot; max_blocks] =
-    [Slot { heading_start: 0, heading_end: 0, first_block: 0, size: 0 }; max_blocks],
-  pub readonly places: [Piece; max_blocks] = [Piece { start: 0, end: 0 }; max_blocks],
-  pub readonly count: BlockCount = 0,
-  pub readonly block_count: BlockCount = 0,
+  pub readonly letters: [u8; max_letters + slack] = [0; max_letters + slack],
+  // after one spare block
+  pub readonly marks: [u8; 64 + max_letters + slack] = [0; 64 + max_letters + slack],
+
+  // For each read, where its letters are, and where its `@` and name are in the input.
+  pub readonly places: [Piece; max_reads] = [Piece { start: 0, end: 0 }; max_reads],
+  pub readonly headings: [Piece; max_reads] = [Piece { start: 0, end: 0 }; max_reads],
+
+  pub readonly count: ReadCount = 0,
+  pub readonly letter_count: Size = 0,
   pub readonly line_count: Size = 0,
+  filled: Position = 0,
   layout: Layout = Layout(),
 }
 
@@ -29,50 +34,54 @@ pub fn Batch.new() -> Batch { Batch {} }
 
 // Replaces the batch with well-formed reads from the start of the text, and returns how many bytes
 // they took. It may take none, and leaves at least 64 bytes after any that it takes.
-pub simd fn Batch.gather(edit self, text: [u8], max_read_bytes: Int) -> Size {
+pub fn Batch.gather(edit self, text: [u8], max_read_bytes: Size) -> Size {
   tested claim result <= text.size
 
-  var at: Size = 0, count: Size = 0, block_count: BlockCount = 0, line_count: Size = 0
-  var is_new_layout = false
-  while at < text.size and text[at] == '@' {
+  (@count, @letter_count, @line_count, @filled) = (0, 0, 0, 0)
+  if text.first() != '@' { return 0 }
+
+  var at = @gather_alike(text, 0, max_read_bytes)
+  while @filled + @layout.letter_count <= max_letters {
+    if not @layout.learn(text[at..].cut('\n').1 else []) { break }
+    end = @gather_alike(text, at, max_read_bytes)
+    if end == at { break }
+    at = end
+  }
+
+  at
+}
+
+// Adds the reads from `start` on that have the present layout, and returns where they end.
+simd fn Batch.gather_alike(edit self, text: [u8], start: Size, max_read_bytes: Size) -> Size {
+  size = @layout.letter_count
+  if size == 0 { return start }
+
+  stride = (size + 63) / 64 * 64
+  max_heading_bytes = max_read_bytes - @layout.size
+  var at = start, count = @count, filled = @filled
+  while filled + stride <= max_letters {
     newline = find_newline(text, at) else break
     var heading_end = newline
     while text[heading_end - 1] == '\r' { heading_end -= 1 }
-
-    blocks = @layout.letter_count.ceil_div(64)
-    end = newline + 1 + @layout.size
-    if heading_end - at < 2 or block_count + blocks > max_blocks { break }
-
-    body = text[newline + 1..]
-    is_unwrapped = blocks > 0
-      and @layout.unwrap(
-        body,
-        edit @letters[64 * block_count..],
-        edit @marks[64 * block_count + 64..],
-      )
-    if not is_unwrapped {
-      if is_new_layout or not @layout.learn(body) { break }
-      is_new_layout = true
-      continue
+    if heading_end - at < 2 or newline - at >= max_heading_bytes { break }
+    if not @layout.unwrap(
+      text[newline + 1..],
+      edit @letters[filled..],
+      edit @marks[64 + filled..],
+    ) {
+      break
     }
 
-    if end - at > max_read_bytes { break }
-    @slots[count] = Slot {
-      heading_start: at,
-      heading_end,
-      first_block: block_count,
-      size: @layout.letter_count,
-    }
-
-    @places[count] = Piece { start: 64 * block_count, end: 64 * block_count + @layout.letter_count }
+    @headings[count] = Piece { start: at, end: heading_end }
+    @places[count] = Piece { start: filled, end: filled + size }
     count += 1
-    block_count += blocks
-    line_count += @layout.line_count
-    at = end
-    is_new_layout = false
+    filled += stride
+    at = newline + 1 + @layout.size
   }
 
-  (@count, @block_count, @line_count) = (count, block_count, line_count)
+  @letter_count += (count - @count) * size
+  @line_count += (count - @count) * @layout.line_count
+  (@count, @filled) = (count, filled)
   at
 }
 
@@ -90,37 +99,55 @@ inline fn find_newline(text: [u8], from: Size) -> Size? {
 }
 
 // Returns one of the reads that were gathered from the text.
-pub fn Batch.read_in(self, slot: Slot, text: [u8]) -> Read {
-  start = 64 * slot.first_block
+pub fn Batch.read_in(self, index: Size, text: [u8]) -> Read {
+  Piece { start, end } = @places[index]
   Read {
-    name: text[slot.heading_start + 1..slot.heading_end],
-    letters: @letters[start..start + slot.size],
-    marks: @marks[64 + start..64 + start + slot.size],
+    name: text[@headings[index].start + 1..@headings[index].end],
+    letters: @letters[start..end],
+    marks: @marks[64 + start..64 + end],
   }
 }
 
-// Like `Read.write`, but puts the piece at the start of `room`, and returns how many bytes that
-// took. It copies whole blocks, as many as if nothing were cut, so it may change later bytes too.
-pub inline fn Batch.write(self, slot: Slot, piece: Piece, text: [u8], edit room: [u8]) -> Size {
-  heading_size = slot.heading_end - slot.heading_start
-  copy_blocks(text[slot.heading_start..], heading_size, edit room)
-  room[heading_size] = '\n'
+// A piece of one of a batch's reads.
+pub data Kept { index: u8 where it < max_reads, start: Position, size: Position }
 
-  start = 64 * slot.first_block + piece.start
-  letters_at = heading_size + 1
-  copy_blocks(@letters[start..], slot.size - piece.start, edit room[letters_at..])
-  room.store_le32(letters_at + piece.size(), "\n+\n_".bytes.load_le32(0))
+// Does as `Read.write` for each piece, from the start of `room`, and returns how many bytes that
+// took. It copies whole blocks, so it needs `overshoot` more.
+pub simd fn Batch.write(self, pieces: [Kept], text: [u8], edit room: [u8]) -> Size {
+  var at: Size = 0
+  for piece in pieces {
+    heading = @headings[piece.index]
+    copy_blocks<1>(text, heading.start, heading.size(), edit room, at)
+    at += heading.size()
+    room[at] = '\n'
+    copy_blocks<3>(@letters, piece.start, piece.size, edit room, at + 1)
+    at += 1 + piece.size
+    room.store_le32(at, plus_line)
+    copy_blocks<3>(@marks, 64 + piece.start, piece.size, edit room, at + 3)
+    at += 3 + piece.size
+    room[at] = '\n'
+    at += 1
+  }
 
-  marks_at = letters_at + piece.size() + 3
-  copy_blocks(@marks[64 + start..], slot.size - piece.start, edit room[marks_at..])
-  room[marks_at + piece.size()] = '\n'
-  marks_at + piece.size() + 1
+  at
 }
 
-inline fn copy_blocks(from: [u8], size: Int, edit to: [u8]) {
-  var at = 0
-  while at < size {
-    to[at..at + 64].copy_from(block_at(from, at))
-    at += 64
+pub const overshoot = 3 * 64
+const plus_line = "\n+\n_".bytes.load_le32(0)
+
+// Always copies the first few blocks, since the size is hard to predict, but is usually within
+// them.
+inline fn copy_blocks<blocks>(from: [u8], start: Size, size: Size, edit to: [u8], at: Size) {
+  source = from[start..start + 64 * blocks]
+  edit target = to[at..at + 64 * blocks]
+  for block in 0..blocks {
+    target[64 * block..64 * block + 64].copy_from(block_at(source, 64 * block))
+  }
+
+  var done = 64 * blocks
+  while done < size {
+    hint.cold_path()
+    to[at + done..at + done + 64].copy_from(block_at(from, start + done))
+    done += 64
   }
 }

@@ -20,8 +20,8 @@ fn record(size: Int, width: Int, line_break: Str) -> List<u8> {
 // Returns how many reads were gathered, after checking that the plain parser finds the same ones.
 fn checked_count(edit batch: Batch, text: [u8], limit: Int = 1 << 24) -> Int {
   used = batch.gather(text, limit)
-  found = batch.slots[..batch.count].map(slot => {
-    Read { name, letters, marks } = batch.read_in(slot, text)
+  found = List.filled_by(batch.count, index => {
+    Read { name, letters, marks } = batch.read_in(index, text)
     plain.Found.well_formed(plain.Record { name, letters, marks })
   })
 

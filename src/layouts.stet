@@ -107,7 +107,7 @@ pub inline fn Layout.unwrap(self, text: [u8], edit letters: [u8], edit marks: [u
     marks[stretch.to..stretch.to + 64].copy_from(mark)
     for lane in 0..64 {
       bad_letter = (letter[lane] | 0x20) ^ letters_by_low_bits[letter[lane] & 15]
-      bad_mark = (mark[lane] -% '!').saturating_sub('~' - '!')
+      bad_mark = max(mark[lane] -% '!', '~' - '!') ^ ('~' - '!')
       bad_break = (letter[lane] ^ stretch.breaks[lane]) | (mark[lane] ^ stretch.breaks[lane])
       faults[lane] |= (bad_letter | bad_mark) & stretch.is_letter[lane]
       faults[lane] |= bad_break & stretch.is_break[lane]

@@ -13,8 +13,7 @@ fn parsed_in_steps(input: [u8], step: Int, limit: ByteLimit) -> List<Text> {
 
 fn described(entry: Entry) -> List<Text> {
   match entry {
-    :batch(batch, text) =>
-      batch.slots[..batch.count].map(slot => spelled(batch.read_in(slot, text)))
+    :batch(batch, text) => List.filled_by(batch.count, index => spelled(batch.read_in(index, text)))
     :well_formed(found) => [spelled(found)]
     :malformed(line_number, problem) => ["{line_number}: {problem.name}"]
   }

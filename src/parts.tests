@@ -4,7 +4,7 @@ import ./samples
 const keep_all = Settings { wanted: [], min_quality: 0, min_length: 1, max_read_bytes: 1 << 24 }
 
 fn Results.add(edit self, more: Results) {
-  @output.extend(more.output)
+  @output.add(more.output.bytes())
   @faults.extend(more.faults)
 }
 
@@ -34,7 +34,8 @@ fn bytes_read_again(input: [u8], settings: Settings, part_size: Size, overlap: S
 
   var whole = Stream(settings), expected = Results {}
   _ = whole.feed(input, true, edit expected)
-  expect written == expected and counts == whole.totals()
+  expect written.output.bytes() == expected.output.bytes()
+  expect written.faults == expected.faults and counts == whole.totals()
   loaded
 }
 

@@ -1,4 +1,5 @@
 // A read, and how a piece of one is written.
+import ./outputs { Output }
 
 pub data Read { name: [u8], letters: [u8], marks: [u8] } where letters.size == marks.size
 
@@ -8,17 +9,17 @@ pub data Piece { start: Size, end: Size } where start <= end
 pub fn Piece.size(self) -> Size { @end - @start }
 
 // Appends a piece of the read as four lines, without wrapping.
-pub fn Read.write(self, piece: Piece, edit output: List<u8>) {
+pub fn Read.write(self, piece: Piece, edit output: Output) {
   require piece.end <= @letters.size
-  claim output == old output + written(self, piece.start, piece.end)
+  tested claim output.bytes() == (old output).bytes() + written(self, piece.start, piece.end)
 
-  output.push('@')
-  output.extend(@name)
-  output.push('\n')
-  output.extend(@letters[piece.start..piece.end])
-  output.extend("\n+\n")
-  output.extend(@marks[piece.start..piece.end])
-  output.push('\n')
+  output.add("@")
+  output.add(@name)
+  output.add("\n")
+  output.add(@letters[piece.start..piece.end])
+  output.add("\n+\n")
+  output.add(@marks[piece.start..piece.end])
+  output.add("\n")
 }
 
 // The text of an unbroken piece of a read: the same positions of its letters and of its marks.
@@ -35,10 +36,11 @@ pub spec fn written(original: Read, start: Int, end: Int) -> [u8] {
 }
 
 test "a piece is written after what's already there" {
-  var output = copy "before\n".bytes
+  var output = Output()
+  output.add("before\n")
   Read { name: "r 1", letters: "ACGTN", marks: "12345" }.write(
     Piece { start: 1, end: 4 },
     edit output,
   )
-  expect output == "before\n@r 1\nCGT\n+\n234\n".bytes
+  expect output.bytes() == "before\n@r 1\nCGT\n+\n234\n".bytes
 }

@@ -70,7 +70,7 @@ fn load(file: io.File, offset: Size, edit window: [u8]) {
 }
 
 fn write(results: Results) {
-  io.with_stdout(add => add(results.output))
+  io.with_stdout(add => add(results.output.bytes()))
   if not results.faults.is_empty() { io.print_error(results.faults.map(warning).join("\n")) }
 }
 

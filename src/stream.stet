@@ -1,5 +1,6 @@
 // Parses and trims consecutive windows of input, and collects what's to be written.
 import ./adapters { Adapter }
+import ./outputs { Output }
 import ./parser { ByteLimit, Parser, Place }
 import ./quality { Quality }
 import ./records { Problem }
@@ -14,7 +15,7 @@ pub data Settings {
 }
 
 pub data Fault { line_number: Int, problem: Problem }
-pub data Results { output: List<u8> = [], faults: List<Fault> = [] }
+pub data Results { output: Output = Output(), faults: List<Fault> = [] }
 
 // All that a stream has to show for its input, besides the results.
 pub data Progress { place: Place, totals: Totals }

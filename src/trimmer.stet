@@ -1,9 +1,10 @@
 // Decides what becomes of each read, writes what's kept, and counts it.
 import masks
 import ./adapters { Adapter }
-import ./batches { Batch, Slot, max_blocks }
-import ./layouts { LetterCount, block_at }
+import ./batches { Batch, Kept, Position, max_reads }
+import ./layouts { block_at }
 import ./matcher { Matcher }
+import ./outputs { Output }
 import ./quality { Quality }
 import ./reads { Piece, Read }
 import ./totals { Totals }
@@ -15,6 +16,10 @@ pub type Trimmer {
   min_quality: Quality,
   min_length: Length,
   pub readonly totals: Totals,
+
+  // Scratch space for a batch.
+  cuts: [Size; max_reads] = [0; max_reads],
+  pieces: [Kept; max_reads] = [Kept { index: 0, start: 0, size: 0 }; max_reads],
 }
 
 pub fn Trimmer.new(wanted: [Adapter], min_quality: Quality, min_length: Length) -> Trimmer {
@@ -33,14 +38,14 @@ pub fn Trimmer.count_malformed(edit self) {
 }
 
 // Returns the piece of the read that was kept, if any.
-pub fn Trimmer.trim(edit self, original: Read, edit output: List<u8>) -> Piece? {
+pub fn Trimmer.trim(edit self, original: Read, edit output: Output) -> Piece? {
   // All that's ever written is an unbroken piece of the read, and it's long enough.
-  claim if result is some(kept) {
+  tested claim if result is some(kept) {
     kept.end <= original.letters.size
       and kept.end - kept.start >= old @min_length
-      and output == old output + reads.written(original, kept.start, kept.end)
+      and output.bytes() == (old output).bytes() + reads.written(original, kept.start, kept.end)
   } else {
-    output == old output
+    output.bytes() == (old output).bytes()
   }
 
   // Each read is counted once, and as kept only if it was written.
@@ -60,44 +65,45 @@ pub fn Trimmer.trim(edit self, original: Read, edit output: List<u8>) -> Piece? 
 }
 
 // Does what `trim` would for each read of a batch that was gathered from `text`.
-pub simd fn Trimmer.trim_batch(edit self, batch: Batch, text: [u8], edit output: List<u8>) {
-  var cuts: [Size; max_blocks] = [0; max_blocks]
-  @matcher.earliest_matches(batch.letters, batch.places[..batch.count], edit cuts[..batch.count])
+pub simd fn Trimmer.trim_batch(edit self, batch: Batch, text: [u8], edit output: Output) {
+  places = batch.places[..batch.count]
+  @matcher.earliest_matches(batch.letters, places, edit @cuts[..batch.count])
 
-  // A read never grows, and only its last block of marks can overshoot.
-  var end = output.size
-  output.grow_by(text.size, 0)
-  edit room = output[..]
-  var kept = 0, with_adapter = 0, letters_in = 0, letters_out = 0
-  for index, slot in batch.slots[..batch.count] {
-    cut = cuts[index] - 64 * slot.first_block
-    piece = reliable_piece_in(batch, slot, cut, @min_quality)
+  var kept: Size = 0, with_adapter: Size = 0, letters_out: Size = 0
+  for index, place in places {
+    cut = @cuts[index]
+    piece = reliable_piece_in(batch, place.start, cut, @min_quality)
 
-    // Whether a read is kept is hard to predict, so it's written anyway, and may be overwritten.
-    written = batch.write(slot, piece, text, edit room[end..])
-    is_kept = Int(piece.size() >= @min_length)
-    end += is_kept * written
-    kept += is_kept
-    with_adapter += Int(cut < slot.size)
-    letters_in += slot.size
-    letters_out += is_kept * piece.size()
+    // Whether a read is kept is hard to predict, so it's listed anyway, and may be overwritten.
+    @pieces[kept] = Kept { index: u8(index), start: piece.start, size: piece.size() }
+    is_kept = piece.size() >= @min_length
+    kept += Int(is_kept)
+    letters_out += Int(is_kept) * piece.size()
+    with_adapter += Int(cut < place.end)
   }
 
-  output.truncate(end)
-  @totals.add_batch(batch.count, kept, with_adapter, letters_in, letters_out)
+  // A read is never longer than the text that it came from.
+  output.add_with(
+    text.size + batches.overshoot,
+    (edit room) => batch.write(@pieces[..kept], text, edit room),
+  )
+  @totals.add_batch(batch.count, kept, with_adapter, batch.letter_count, letters_out)
 }
 
-// Usually the first letter is reliable, and so is one of the last 64 before the cut.
-inline fn reliable_piece_in(batch: Batch, slot: Slot, cut: LetterCount, minimum: Quality) -> Piece {
+// Usually the first letter is reliable, and so is one of the last 64 before the cut. The positions
+// are in the batch's letters, and its marks are one block further on.
+inline fn reliable_piece_in(batch: Batch, start: Size, cut: Position, minimum: Quality) -> Piece {
+  require start <= cut
+
   lowest_mark = u8(minimum) + '!'
-  start = 64 + 64 * slot.first_block
-  last_marks = block_at(batch.marks, start + cut - 64)
+  last_marks = block_at(batch.marks, cut)
   unreliable = masks.bitmask_x64(at => last_marks[at] >= lowest_mark).leading_zeros()
-  if unreliable < 64 and batch.marks[start] >= lowest_mark {
-    return Piece { start: 0, end: max(cut - unreliable, 0) }
+  if unreliable < 64 and batch.marks[64 + start] >= lowest_mark {
+    return Piece { start, end: max(cut - unreliable, start) }
   }
 
-  quality.reliable_piece(batch.marks[start..start + cut], minimum)
+  piece = quality.reliable_piece(batch.marks[64 + start..64 + cut], minimum)
+  Piece { start: start + piece.start, end: start + piece.end }
 }
 
 fn piece_to_keep(marks: [u8], cut: Size, min_quality: Quality, min_length: Length) -> Piece? {

@@ -7,9 +7,9 @@ fn sample_trimmer() -> Trimmer {
 }
 
 fn trimmed(edit trimmer: Trimmer, letters: Str, marks: Str) -> Text {
-  var output = List<u8>()
+  var output = Output()
   _ = trimmer.trim(Read { name: "r", letters, marks }, edit output)
-  output.utf8_lossy()
+  output.bytes().utf8_lossy()
 }
 
 test "the end that an adapter leaves is trimmed too" {
@@ -46,23 +46,21 @@ test "a batch is trimmed as its reads would be, one at a time" (seed: u64) {
   settings = samples.drawn_settings(edit rng)
   input = samples.drawn_run(edit rng, settings.wanted, 80)
   var fast = Trimmer(settings.wanted, settings.min_quality, settings.min_length)
-  var slow = copy fast, fast_output = List<u8>(), slow_output = List<u8>()
+  var slow = copy fast, fast_output = Output(), slow_output = Output()
   var stream = Parser(1 << 24)
   _ = stream.feed(input, true, entry => if entry is :batch(batch, text) {
     fast.trim_batch(batch, text, edit fast_output)
-    for slot in batch.slots[..batch.count] {
-      _ = slow.trim(batch.read_in(slot, text), edit slow_output)
-    }
+    for index in 0..batch.count { _ = slow.trim(batch.read_in(index, text), edit slow_output) }
   })
 
-  expect fast_output == slow_output and fast.totals == slow.totals
+  expect fast_output.bytes() == slow_output.bytes() and fast.totals == slow.totals
 }
 
 test "a match doesn't run on into the next read of a batch" {
   input = "@a\n{"C".repeat(62)}AG\n+\n{"I".repeat(64)}\n@b\nATCGCC\n+\nIIIIII\n"
-  var trimmer = sample_trimmer(), batch = Batch(), output = List<u8>()
+  var trimmer = sample_trimmer(), batch = Batch(), output = Output()
   text = "{input}@{"x".repeat(64)}"
   expect batch.gather(text, 1000) == input.size
   trimmer.trim_batch(batch, text, edit output)
-  expect output == input.bytes
+  expect output.bytes() == input.bytes
 }
