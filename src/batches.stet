@@ -2,7 +2,7 @@
 // searched together. It stops at anything unusual, and leaves that to records.stet.
 import hint
 import masks
-import ./layouts { Layout, block_at, max_letters }
+import ./layouts { Layout, block_at, max_letters, prefetch_distance }
 import ./reads { Piece, Read }
 
 pub const max_reads = max_letters / 64
@@ -116,6 +116,7 @@ pub data Kept { index: u8 where it < max_reads, start: Position, size: Position 
 pub simd fn Batch.write(self, pieces: [Kept], text: [u8], edit room: [u8]) -> Size {
   var at: Size = 0
   for piece in pieces {
+    for block in 0..5 { room.prefetch(at + prefetch_distance + 64 * block) }
     heading = @headings[piece.index]
     copy_blocks<1>(text, heading.start, heading.size(), edit room, at)
     at += heading.size()

@@ -7,6 +7,9 @@ pub const max_letters = 4096
 const max_lines = 128
 const plus_or_name = ascii_set("+@")
 
+// How far ahead input and output are brought into the nearest cache, in bytes.
+pub const prefetch_distance = 1024
+
 pub type Block = [u8; 64]
 pub type LetterCount = Int where 0 <= it <= max_letters
 
@@ -101,6 +104,8 @@ pub inline fn Layout.unwrap(self, text: [u8], edit letters: [u8], edit marks: [u
   mark_text = text[@marks_at..]
   var faults = [u8(0); 64]
   for stretch in @stretches {
+    text.prefetch(Int(stretch.from) + prefetch_distance)
+    mark_text.prefetch(Int(stretch.from) + prefetch_distance)
     letter = block_at(text, stretch.from)
     mark = block_at(mark_text, stretch.from)
     letters[stretch.to..stretch.to + 64].copy_from(letter)
