@@ -1,9 +1,12 @@
 // Bytes that are waiting to be written. Unlike a List, it lets a writer fill the space after its
 // end without clearing that first.
 
-pub type Output { room: List<u8> = [], size: Size = 0 } where size <= room.size
+pub type Output { room: List<u8>, size: Size = 0 } where size <= room.size
 
-pub fn Output.new() -> Output { Output {} }
+// It grows as needed, but growing leaves memory behind.
+pub fn Output.new(expected_size: Size = 0) -> Output {
+  Output { room: List.filled(expected_size, 0) }
+}
 
 pub inline fn Output.bytes(self) -> [u8] { @room[..@size] }
 

@@ -44,10 +44,10 @@ pub fn Parser.feed(edit self, window: [u8], is_last: Bool, visit: fn(Entry)) -> 
     at += @skip_to_line(window[at..])
     if at == window.size { return at }
 
-    gathered = @batch.gather(window[at..], @max_read_bytes)
+    // In a damaged stretch, most lines would be tried in vain.
+    gathered = if @place.is_in_damage { 0 } else { @batch.gather(window[at..], @max_read_bytes) }
     if gathered > 0 {
       visit(:batch(@batch, window[at..at + gathered + 64]))
-      @place.is_in_damage = false
       @place.line_number += @batch.line_count
       at += gathered
       continue

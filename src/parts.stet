@@ -2,6 +2,8 @@
 //
 // Marks can look like whole reads, so a part's start is only a guess. The joiner uses the part if
 // reading in order arrives at just that place. Otherwise it trims that stretch again itself.
+import ./batches
+import ./outputs { Output }
 import ./stream { Results, Settings, Stream }
 import ./totals { Totals }
 
@@ -15,7 +17,14 @@ pub data Part {
   core: Size,
   number: Size = 0,
   span: Span? = none,  // none if no read seems to begin in it
-  results: Results = Results {},
+  results: Results,
+}
+
+pub fn Part.new(core: Size, plan: Plan) -> Part {
+  Part {
+    core,
+    results: Results { output: Output(plan.part_size + plan.overlap + batches.overshoot) },
+  }
 }
 
 // The input that a part's results are for, and what the stream made of it.

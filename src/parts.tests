@@ -15,7 +15,9 @@ fn load(input: [u8], at: Size, edit window: [u8], edit loaded: Int) {
 
 // Checks that parts give what one window does, and returns how many bytes the joiner read itself.
 fn bytes_read_again(input: [u8], settings: Settings, part_size: Size, overlap: Size) -> Int {
-  var trimming = Stream(settings), joiner = Joiner(settings, part_size), part = Part { core: 0 }
+  var trimming = Stream(settings)
+  var joiner = Joiner(settings, part_size)
+  var part = Part { core: 0, results: Results {} }
   var written = Results {}, loaded = 0
   for offset in 0..input.size by part_size {
     part.trim(edit trimming, input[offset..].first_items(part_size + overlap), offset, part_size)

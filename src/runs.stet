@@ -38,7 +38,7 @@ fn trim_in_order(take input: io.Reader, settings: Settings) -> Totals {
 fn trim_in_parts(file: io.File, size: Size, settings: Settings, plan: Plan) -> Totals {
   part_count = size.ceil_div(plan.part_size)
   core_count = min(plan.core_count, part_count)
-  with Turns = Dealer(part_count, core_count, Joiner(settings, plan.part_size)) {
+  with Turns = Dealer(part_count, Plan { ..plan, core_count }, Joiner(settings, plan.part_size)) {
     cores.each(core_count, core => trim_parts(core, file, size, settings, plan))
     var joiner = Turns.finish()
     joiner.finish(size, (offset, edit window) => load(file, offset, edit window), write)

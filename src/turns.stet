@@ -3,7 +3,7 @@
 // No core waits for its turn to write. It leaves its part here, and whichever core finishes the
 // part that's due goes on to write all those that are ready.
 import tasks
-import ./parts { Joiner, Part }
+import ./parts { Joiner, Part, Plan }
 
 // A core can go on with a second part while its first waits to be written. Its parts come back to
 // it, since they're in its cache.
@@ -25,8 +25,9 @@ pub port type Dealer {
 // The right to write the part that's due.
 pub data Turn { part: Part, joiner: Box<Joiner> }
 
-pub fn Dealer.new(part_count: Size, core_count: Size, take joiner: Joiner) -> Dealer {
-  spare = List.filled_by(core_count, core => List.filled(parts_per_core, Part { core }))
+pub fn Dealer.new(part_count: Size, plan: Plan, take joiner: Joiner) -> Dealer {
+  spare =
+    List.filled_by(plan.core_count, core => List.filled_by(parts_per_core, _ => Part(core, plan)))
   Dealer { part_count, spare, joiner: Box.of(joiner) }
 }
 
