@@ -63,10 +63,17 @@ fn trim_parts(core: Size, file: io.File, size: Size, settings: Settings, plan: P
   }
 }
 
-// A file that has become shorter fails as it does in an io.Reader.
+// File.read_at would hand each read that misses the cache to a helper thread, and this core has
+// nothing else to do. A file that has become shorter fails as it does in an io.Reader.
 fn load(file: io.File, offset: Size, edit window: [u8]) {
-  size = file.read_at(offset, edit window) catch cause { fail ReadFailed { cause } }
-  if size < window.size { fail ReadFailed { cause: file.error(:busy) } }
+  var filled: Size = 0
+  while filled < window.size {
+    match Disk.read_at(file.handle, offset + filled, edit window[filled..]) {
+      :ok(0) => fail ReadFailed { cause: file.error(:busy) }
+      :ok(size) => filled += size
+      :failed(reason) => fail ReadFailed { cause: file.error(reason) }
+    }
+  }
 }
 
 fn write(results: Results) {
