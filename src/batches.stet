@@ -35,7 +35,7 @@ pub fn Batch.new() -> Batch { Batch {} }
 // Replaces the batch with well-formed reads from the start of the text, and returns how many bytes
 // they took. It may take none, and leaves at least 64 bytes after any that it takes.
 pub fn Batch.gather(edit self, text: [u8], max_read_bytes: Size) -> Size {
-  tested claim result <= text.size
+  claim result <= text.size
 
   (@count, @letter_count, @line_count, @filled) = (0, 0, 0, 0)
   if text.first() != '@' { return 0 }

@@ -38,7 +38,7 @@ pub fn Matcher.new(adapters: [Adapter]) -> Matcher {
 
 // Returns where the earliest match of any adapter starts, or the read's size if there's none.
 pub fn Matcher.earliest_match(edit self, letters: [u8]) -> Size {
-  tested claim result <= letters.size
+  claim result <= letters.size
 
   var cuts: [Size; 1] = [0]
   @earliest_matches(letters, [Piece { start: 0, end: letters.size }], edit cuts)

@@ -13,7 +13,7 @@ pub inline fn Output.bytes(self) -> [u8] { @room[..@size] }
 pub fn Output.clear(edit self) { @size = 0 }
 
 pub fn Output.add(edit self, more: [u8]) {
-  tested claim @bytes() == (old self).bytes() + more
+  claim @bytes() == (old self).bytes() + more
 
   @room.grow_to(@size + more.size, 0)
   @room[@size..@size + more.size].copy_from(more)

@@ -31,11 +31,11 @@ pub fn Parser.new(max_read_bytes: ByteLimit) -> Parser { Parser { max_read_bytes
 // Passes each entry that's complete to `visit`, and returns how many bytes it has finished with.
 // The next window has to begin with the rest. `is_last` says that the input ends with this window.
 pub fn Parser.feed(edit self, window: [u8], is_last: Bool, visit: fn(Entry)) -> Size {
-  tested claim result <= window.size
+  claim result <= window.size
 
   // The caller never has to keep more than one read's worth, and nothing is left over at the end.
-  tested claim window.size - result <= @max_read_bytes and @max_read_bytes == old @max_read_bytes
-  tested claim if is_last { result == window.size }
+  claim window.size - result <= @max_read_bytes and @max_read_bytes == old @max_read_bytes
+  claim if is_last { result == window.size }
 
   var at: Size = 0
   loop {

@@ -11,7 +11,7 @@ pub fn Piece.size(self) -> Size { @end - @start }
 // Appends a piece of the read as four lines, without wrapping.
 pub fn Read.write(self, piece: Piece, edit output: Output) {
   require piece.end <= @letters.size
-  tested claim output.bytes() == (old output).bytes() + written(self, piece.start, piece.end)
+  claim output.bytes() == (old output).bytes() + written(self, piece.start, piece.end)
 
   output.add("@")
   output.add(@name)

@@ -40,7 +40,7 @@ pub fn Trimmer.count_malformed(edit self) {
 // Returns the piece of the read that was kept, if any.
 pub fn Trimmer.trim(edit self, original: Read, edit output: Output) -> Piece? {
   // All that's ever written is an unbroken piece of the read, and it's long enough.
-  tested claim if result is some(kept) {
+  claim if result is some(kept) {
     kept.end <= original.letters.size
       and kept.end - kept.start >= old @min_length
       and output.bytes() == (old output).bytes() + reads.written(original, kept.start, kept.end)
