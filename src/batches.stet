@@ -14,9 +14,9 @@ pub type ReadCount = Int where 0 <= it <= max_reads
 pub type Position = Int where 0 <= it <= max_letters
 
 // Each read's letters and marks begin a block of 64 bytes. The bytes between reads mean nothing.
+// The marks come after one spare block, so that the 64 before any position can be loaded.
 pub type Batch {
   pub readonly letters: [u8; max_letters + slack] = [0; max_letters + slack],
-  // after one spare block
   pub readonly marks: [u8; 64 + max_letters + slack] = [0; 64 + max_letters + slack],
 
   // For each read, where its letters are, and where its `@` and name are in the input.

@@ -64,8 +64,12 @@ pub fn Trimmer.trim(edit self, original: Read, edit output: Output) -> Piece? {
   piece
 }
 
-// Does what `trim` would for each read of a batch that was gathered from `text`.
+// Does what `trim` would for each read of a batch that was gathered from `text`. Only a test
+// checks that it writes the same.
 pub simd fn Trimmer.trim_batch(edit self, batch: Batch, text: [u8], edit output: Output) {
+  claim @totals.reads == old @totals.reads + batch.count
+  claim @totals.malformed == old @totals.malformed
+
   places = batch.places[..batch.count]
   @matcher.earliest_matches(batch.letters, places, edit @cuts[..batch.count])
 
@@ -94,6 +98,12 @@ pub simd fn Trimmer.trim_batch(edit self, batch: Batch, text: [u8], edit output:
 // are in the batch's letters, and its marks are one block further on.
 inline fn reliable_piece_in(batch: Batch, start: Size, cut: Position, minimum: Quality) -> Piece {
   require start <= cut
+  claim start <= result.start
+    and quality.is_reliable_piece(
+      Piece { start: result.start - start, end: result.end - start },
+      batch.marks[64 + start..64 + cut],
+      minimum,
+    )
 
   lowest_mark = u8(minimum) + '!'
   last_marks = block_at(batch.marks, cut)

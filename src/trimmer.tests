@@ -64,3 +64,14 @@ test "a match doesn't run on into the next read of a batch" {
   trimmer.trim_batch(batch, text, edit output)
   expect output.bytes() == input.bytes
 }
+
+test "a read that fills a batch is written whole, even with a long name" {
+  letters = "C".repeat(batches.max_reads * 64)
+  marks = "I".repeat(letters.size)
+  input = "@{"n".repeat(300)}\n{letters}\n+\n{marks}\n"
+  var trimmer = sample_trimmer(), batch = Batch(), output = Output()
+  text = "{input}@{"x".repeat(63)}"
+  expect batch.gather(text, 1 << 24) == input.size
+  trimmer.trim_batch(batch, text, edit output)
+  expect output.bytes() == input.bytes
+}
