@@ -8,6 +8,7 @@
 - **Should the format state each read's length, or have a checksum?** Without one, two rare kinds of damage leave exactly the text of a well-formed read, which is then trimmed and written:
   - Marks are missing, and the reads that follow have just that many characters and no space in their names. They're taken for its marks.
   - There are extra marks, and they start a line that begins with `@`. Only the extra ones are reported as malformed.
+- **Does "holding one bounded read" allow a buffer for each core?** Here it does. Each core holds under 1 MB of a file's input and output, and only one read that's larger is held at a time.
 
 ## Rules that must always hold
 1. Every read that's written has exactly as many marks as letters.
@@ -15,7 +16,8 @@
 3. A read is cut at the earliest adapter match within the mismatch allowance.
 4. Kept, dropped and malformed reads add up to the total.
 5. Well-formed reads give the same result however they're wrapped, even if their marks look like the start of a read.
-6. Memory depends on the limit for one read, and never on the size of the input.
+6. Memory depends on the limit for one read and the number of cores, and never on the size of the input.
+7. The output, the warnings and the totals are the same on any number of cores, and from a file or a pipe.
 
 ## Other rules
 - A read whose only fault is a bad letter is skipped by its length. After any other fault, each line after its first is tried as the start of a read.

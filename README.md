@@ -42,19 +42,38 @@ A malformed read is left out, and reported with its line number. Reading goes on
 2. Unreliable letters are cut off both ends of what's left, up to the first reliable one.
 3. The read is kept if it's still long enough.
 
-The search is bit-parallel, and tries 256 positions at once (src/matcher.stet). On one core of an AMD EPYC, 1 GB of 150-letter reads took under 0.6 s and 15 MB, with a 33-letter adapter and `-k 3`. Reads at and over the default limit took about 100 MB.
+## Speed
+- A file is trimmed on all cores, 256 KB at a time, and written in order (src/parts.stet). Set `STET_CORES` to use fewer. Input from a pipe is trimmed on one.
+- Evenly wrapped reads of up to 4,096 letters are checked, searched and written in batches (src/batches.stet). Any others are taken one at a time.
+- The search is bit-parallel. It sieves hundreds of positions at once by an adapter's first 16 letters (src/sieves.stet), and compares the few that pass with the whole adapter. More pass as `-k` nears 16, and from there on all do, which takes about ten times as long.
+
+These times are for 16 million reads of 150 letters (5.7 GB, from bench/make_run.py), with two adapters and `-k 3`. The machine was a shared Xeon with four cores and AVX-512, whose times vary by a third, and the file was in the page cache.
+
+| Run | Time | Memory |
+|-|-|-|
+| Wrapped at 60, to /dev/null | 0.48 s | 5.6 MB |
+| Unwrapped, to /dev/null | 0.43 s | 5.6 MB |
+| Wrapped, on one core, to /dev/null | 1.4 s | 2.9 MB |
+| Wrapped, to a pipe or a file, which then sets the pace | 1.3 to 2.7 s | |
+
+Reads at and over the default limit took about 60 MB.
 
 ## What's proved
-- For each read that the parser finds, the trimmer writes either nothing, or its name and one unbroken piece of it that's at least the minimum length. The letters and the marks come from the same positions, so there are as many of each.
-- Kept, dropped and malformed reads add up to the total. Each read that the trimmer is given counts once, and as kept only if it was written.
-- Given the adapter cut, the piece that's chosen runs from the first reliable letter before the cut to the last one. No read is dropped if that piece is long enough.
+- Kept, dropped and malformed reads add up to the total. Each read that the trimmer is given counts once.
+- Given the adapter cut, the piece that's chosen runs from the first reliable letter before the cut to the last one.
 - The parser never holds back more input than `--max-read-bytes`, and holds back none at the end.
+
+The rest is proved only for reads that are taken one at a time, and so not for most of an ordinary run:
+- The trimmer writes either nothing, or the read's name and one unbroken piece of it that's at least the minimum length. The letters and the marks come from the same positions, so there are as many of each.
+- A read counts as kept only if it was written, and isn't dropped if its piece is long enough.
 
 These are about calls that return. Indexes and sums that aren't proved safe are checked at run time.
 
 ## What's only tested
+- That a batch is written and counted just as its reads would be one at a time.
 - That the cut is at the earliest match. The fast search is compared with a plain one, on every small case and on generated near misses.
-- That the parser finds the right reads, through any wrapping and after damage.
-- The command that joins these parts, against a model, and on a million reads and the largest read.
+- That the parser finds the right reads, through any wrapping and after damage, in batches or not.
+- That a file's parts join to what reading it in order gives, wherever they begin and whichever core finishes first.
+- The command that joins all this, against a plain version (src/plain.tests) on generated runs with damage, and on a million reads and the largest read.
 
 Speed and memory were measured by hand.
