@@ -1,6 +1,5 @@
 // The parser's fast path, which unwraps a run of ordinary reads side by side, so that they can be
 // searched together. It stops at anything unusual, and leaves that to records.stet.
-import hint
 import masks
 import ./layouts { Layout, block_at, max_letters, prefetch_distance }
 import ./reads { Piece, Read }
@@ -147,7 +146,6 @@ inline fn copy_blocks<blocks>(from: [u8], start: Size, size: Size, edit to: [u8]
 
   var done = 64 * blocks
   while done < size {
-    hint.cold_path()
     to[at + done..at + done + 64].copy_from(block_at(from, start + done))
     done += 64
   }

@@ -1,6 +1,5 @@
 // Finds the earliest adapter in each of several reads. A sieve proposes starts, hundreds at a time,
 // and each one that it lets through is compared with the whole adapter, 64 letters at a time.
-import hint
 import masks
 import ./adapters { Adapter }
 import ./layouts { Block }
@@ -184,7 +183,6 @@ inline fn row_at(words: [u64], first: Size) -> Row {
 inline fn padded_block(bytes: [u8], at: Size) -> Block {
   if at + 64 <= bytes.size { return layouts.block_at(bytes, at) }
 
-  hint.cold_path()
   var block = [u8(0); 64]
   block[..bytes.size - at].copy_from(bytes[at..])
   block
