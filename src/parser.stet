@@ -1,15 +1,15 @@
 // Splits a stream into reads, and finds its place again after a malformed one.
 import ./batches { Batch }
-import ./reads { Read }
 import ./records { Lines, Problem, Unwrapped }
 
 // The most input that one read may take, with its name, its line breaks and the blank lines after
 // it.
 pub type ByteLimit = Int where 1 <= it <= 1 << 40
 
+// Letters and marks are in the parser's `batch` or `record`, until it's asked for the next entry.
 pub type Entry =
-  | batch(read Batch, text: [u8])  // several well-formed reads, and the text that they came from
-  | well_formed(Read)
+  | batch(text: [u8])  // several well-formed reads, which came from this text
+  | well_formed(name: [u8])
   | malformed(line_number: Int, Problem)
 
 // All that the parser remembers of the input that it has finished with.
@@ -22,75 +22,70 @@ pub data Place {
 pub type Parser {
   pub readonly max_read_bytes: ByteLimit,
   pub place: Place = Place {},
-  batch: Batch = Batch(),
-  record: Unwrapped = Unwrapped {},
+  pub readonly batch: Batch = Batch(),
+  pub readonly record: Unwrapped = Unwrapped {},
 }
 
 pub fn Parser.new(max_read_bytes: ByteLimit) -> Parser { Parser { max_read_bytes } }
 
-// Passes each entry that's complete to `visit`, and returns how many bytes it has finished with.
-// The next window has to begin with the rest. `is_last` says that the input ends with this window.
-pub fn Parser.feed(edit self, window: [u8], is_last: Bool, visit: fn(Entry)) -> Size {
-  claim result <= window.size
+// Returns the entry at `at`, and moves that past the bytes that it has finished with. Returns none
+// if the window has no whole entry left, and the next window then has to begin with the rest.
+// `is_last` says that the input ends with this window.
+pub fn Parser.next(edit self, window: [u8], edit at: Size, is_last: Bool) -> Entry? {
+  require at <= window.size
+  claim old at <= at <= window.size and @max_read_bytes == old @max_read_bytes
 
   // The caller never has to keep more than one read's worth, and nothing is left over at the end.
-  claim window.size - result <= @max_read_bytes and @max_read_bytes == old @max_read_bytes
-  claim if is_last { result == window.size }
+  claim if result is none { window.size - at <= @max_read_bytes }
+  claim if result is none and is_last { at == window.size }
 
-  var at: Size = 0
   loop {
     decreases 2 * (window.size - at) + Int(not @place.is_skipping_line)
 
     at += @skip_to_line(window[at..])
-    if at == window.size { return at }
+    if at == window.size { return none }
 
     // In a damaged stretch, most lines would be tried in vain.
-    gathered = if @place.is_in_damage { 0 } else { @batch.gather(window[at..], @max_read_bytes) }
+    text = window[at..]
+    gathered = if @place.is_in_damage { 0 } else { @batch.gather(text, @max_read_bytes) }
     if gathered > 0 {
-      visit(:batch(@batch, window[at..at + gathered + 64]))
       @place.line_number += @batch.line_count
       at += gathered
-      continue
+      return :batch(text[..gathered + 64])
     }
 
-    var lines = Lines(window[at..].first_items(@max_read_bytes + 1))
+    var lines = Lines(text.first_items(@max_read_bytes + 1))
     shape = @record.scan(edit lines)
     is_too_large = lines.at > @max_read_bytes
-    if lines.is_at_end() and not is_too_large and not is_last { return at }
+    if lines.is_at_end() and not is_too_large and not is_last { return none }
 
-    match shape {
+    line_number = @place.line_number
+    (problem, starts_like_a_read): (Problem, Bool) = match shape {
       :framed(name) if not is_too_large => {
-        match @record.bad_character() {
-          none => visit(:well_formed(Read { name, letters: @record.letters, marks: @record.marks }))
-          some(:bad_mark) => {
-            // It may be a space in the name of another read, which was taken for missing marks.
-            @give_up(:bad_mark, true, visit)
-            continue
-          }
-          some(problem) => visit(:malformed(@place.line_number, problem))
+        flaw = @record.bad_character()
+        if flaw != :bad_mark {
+          @place.is_in_damage = false
+          @place.line_number += lines.breaks_passed
+          at += lines.at
+          if flaw is some(other) { return :malformed(line_number, other) }
+          return :well_formed(name)
         }
 
-        @place.is_in_damage = false
-        @place.line_number += lines.breaks_passed
-        at += lines.at
+        // It may be a space in the name of another read, which was taken for missing marks.
+        (:bad_mark, true)
       }
-      :framed(_) => @give_up(:too_large, true, visit)
-      :broken(problem, starts_like_a_read) => {
-        @give_up(if is_too_large { :too_large } else { problem }, starts_like_a_read, visit)
-      }
+      :framed(_) => (:too_large, true)
+      :broken(flaw, is_read) => (if is_too_large { :too_large } else { flaw }, is_read)
     }
-  }
-}
 
-// Skips only a broken record's first line, since what looked like its marks may be the next read.
-// Its other lines are then tried in turn, and don't count again unless they start like a read.
-fn Parser.give_up(edit self, problem: Problem, starts_like_a_read: Bool, visit: fn(Entry)) {
-  if starts_like_a_read or not @place.is_in_damage {
-    visit(:malformed(@place.line_number, problem))
+    // Only a broken record's first line is skipped, since what looked like its marks may be the
+    // next read. Its other lines are then tried in turn, and don't count again unless they start
+    // like a read.
+    is_new = starts_like_a_read or not @place.is_in_damage
+    @place.is_in_damage = true
+    @place.is_skipping_line = true
+    if is_new { return :malformed(line_number, problem) }
   }
-
-  @place.is_in_damage = true
-  @place.is_skipping_line = true
 }
 
 // Returns where the next line that may begin a record is, or the size of the text.

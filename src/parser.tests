@@ -1,25 +1,33 @@
 import sim
+import ./reads
 
 // Describes each entry of an input that arrives `step` bytes at a time.
 fn parsed_in_steps(input: [u8], step: Int, limit: ByteLimit) -> List<Text> {
   var parser = Parser(limit), entries = List<Text>(), start = 0, end = 0
   loop {
     is_last = end == input.size
-    start += parser.feed(input[start..end], is_last, entry => entries.append(described(entry)))
+    var used: Size = 0
+    while parser.next(input[start..end], edit used, is_last) is some(entry) {
+      entries.append(described(parser, entry))
+    }
+
+    start += used
     if is_last { return entries }
     end = min(end + step, input.size)
   }
 }
 
-fn described(entry: Entry) -> List<Text> {
+fn described(parser: Parser, entry: Entry) -> List<Text> {
   match entry {
-    :batch(batch, text) => List.filled_by(batch.count, index => spelled(batch.read_in(index, text)))
-    :well_formed(found) => [spelled(found)]
+    :batch(text) => {
+      List.filled_by(parser.batch.count, index => spelled(parser.batch.read_in(index, text)))
+    }
+    :well_formed(name) => [spelled(parser.record.named(name))]
     :malformed(line_number, problem) => ["{line_number}: {problem.name}"]
   }
 }
 
-fn spelled(found: Read) -> Text {
+fn spelled(found: reads.Read) -> Text {
   concat([found.name, " ", found.letters, " ", found.marks]).utf8_lossy()
 }
 

@@ -1,6 +1,7 @@
 // The text of one read: `@` and a name, lines of letters, a `+` line, and lines of marks.
 //
 // `@` and `+` are marks too, so only their number says where the marks end.
+import ./reads { Read }
 
 pub table Problem | message: Str {
   no_name         | "expected @ and a name"
@@ -13,6 +14,8 @@ pub table Problem | message: Str {
 
 // A record's letters and marks without their line breaks. The lists are reused for each record.
 pub data Unwrapped { letters: List<u8> = [], marks: List<u8> = [] }
+
+pub fn Unwrapped.named(self, name: [u8]) -> Read { Read { name, letters: @letters, marks: @marks } }
 
 pub type Shape =
   | framed(name: [u8])                         // every part is there, and the lengths agree

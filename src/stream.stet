@@ -40,14 +40,17 @@ pub fn Stream.totals(self) -> Totals { @trimmer.totals }
 pub fn Stream.feed(edit self, window: [u8], is_last: Bool, edit results: Results) -> Size {
   results.output.clear()
   results.faults.clear()
-  used = @parser.feed(window, is_last, entry => match entry {
-    :batch(batch, text) => @trimmer.trim_batch(batch, text, edit results.output)
-    :well_formed(original) => _ = @trimmer.trim(original, edit results.output)
-    :malformed(line_number, problem) => {
-      @trimmer.count_malformed()
-      results.faults.push(Fault { line_number, problem })
+  var used: Size = 0
+  while @parser.next(window, edit used, is_last) is some(entry) {
+    match entry {
+      :batch(text) => @trimmer.trim_batch(@parser.batch, text, edit results.output)
+      :well_formed(name) => _ = @trimmer.trim(@parser.record.named(name), edit results.output)
+      :malformed(line_number, problem) => {
+        @trimmer.count_malformed()
+        results.faults.push(Fault { line_number, problem })
+      }
     }
-  })
+  }
 
   // An unfinished read is scanned again from its start. Doubling keeps that work linear.
   @wanted = min(2 * (window.size - used), @parser.max_read_bytes) + 1

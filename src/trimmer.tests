@@ -47,11 +47,13 @@ test "a batch is trimmed as its reads would be, one at a time" (seed: u64) {
   input = samples.drawn_run(edit rng, settings.wanted, 80)
   var fast = Trimmer(settings.wanted, settings.min_quality, settings.min_length)
   var slow = copy fast, fast_output = Output(), slow_output = Output()
-  var stream = Parser(1 << 24)
-  _ = stream.feed(input, true, entry => if entry is :batch(batch, text) {
+  var stream = Parser(1 << 24), at: Size = 0
+  while stream.next(input, edit at, true) is some(entry) {
+    :batch(text) = entry else continue
+    batch = stream.batch
     fast.trim_batch(batch, text, edit fast_output)
     for index in 0..batch.count { _ = slow.trim(batch.read_in(index, text), edit slow_output) }
-  })
+  }
 
   expect fast_output.bytes() == slow_output.bytes() and fast.totals == slow.totals
 }
