@@ -157,6 +157,20 @@ test "a damaged run gives what the plain version does" (seed: u64) with scenario
   })
 }
 
+test "no read is lost where the results fill up with faults" with scenarios {
+  settings = Settings { wanted: [], min_quality: 0, min_length: 1, max_read_bytes: 1 << 24 }
+  count = stream.max_faults + each(-1, 0, 1)
+
+  // The first read takes all the rest for its marks, so no fault is found until the input ends.
+  input = "@r\n{"A".repeat(4 * count)}\n+\n{"@r\nA\n".repeat(count - 1)}@last\nA\n+\nI\n"
+  with_tool(() => {
+    run = run_command(arguments_for(settings), input: input)
+    expect run.exit_code == 1 and run.stdout == "@last\nA\n+\nI\n"
+    expect run.stderr.count("malformed read") == count
+    expect run.stderr.ends_with(report([count + 1, 1, 0, count, 0, 1, 1]))
+  })
+}
+
 fn run_in_small_parts() -> u8 { run(Plan { core_count: 3, part_size: 400, overlap: 200 }) }
 
 test "cores that finish in any order write a file's reads in order" (seed: u64) with scenarios {

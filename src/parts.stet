@@ -99,6 +99,6 @@ fn Joiner.trim_to<E>(
     load(@position, edit @window[..size])
     @position += @trimming.feed(@window[..size], is_last and is_at_limit, edit @results)
     write(@results)
-    if is_at_limit { return }
+    if is_at_limit and not @results.is_full() { return }
   }
 }

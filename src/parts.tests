@@ -4,6 +4,7 @@ import ./samples
 const keep_all = Settings { wanted: [], min_quality: 0, min_length: 1, max_read_bytes: 1 << 24 }
 
 fn Results.add(edit self, more: Results) {
+  expect more.faults.size <= stream.max_faults
   @output.add(more.output.bytes())
   @faults.extend(more.faults)
 }
@@ -34,8 +35,14 @@ fn bytes_read_again(input: [u8], settings: Settings, part_size: Size, overlap: S
     results => written.add(results),
   )
 
-  var whole = Stream(settings), expected = Results {}
-  _ = whole.feed(input, true, edit expected)
+  var whole = Stream(settings), expected = Results {}, used = 0
+  loop {
+    var results = Results {}
+    used += whole.feed(input[used..], true, edit results)
+    expected.add(results)
+    if not results.is_full() { break }
+  }
+
   expect written.output.bytes() == expected.output.bytes()
   expect written.faults == expected.faults and counts == whole.totals()
   loaded
@@ -64,4 +71,10 @@ test "the joiner reads only the last of a run of ordinary reads" {
 test "a long read full of false starts isn't scanned again for each part" {
   input = "@long\n{"A".repeat(10_000)}\n+\n{"@b\nA\n+\nI\n".repeat(2000)}"
   expect bytes_read_again(input, keep_all, 100, 20) < 8 * input.size
+}
+
+test "a window that grew for a long read doesn't pile up the faults after it" {
+  long = "@long\n{"A".repeat(20_000)}\n+\n{"I".repeat(20_000)}\n"
+  input = "{long}{"@r\nA\n".repeat(2 * stream.max_faults + 1)}@last\nA\n+\nI\n"
+  _ = bytes_read_again(input, keep_all, each(5000, 30_000), 100)
 }

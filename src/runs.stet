@@ -31,7 +31,7 @@ fn trim_in_order(take input: io.Reader, settings: Settings) -> Totals {
     is_last = available < trimming.wanted
     input.skip(trimming.feed(input.buffered(), is_last, edit results))
     write(results)
-    if is_last { return trimming.totals() }
+    if is_last and not results.is_full() { return trimming.totals() }
   }
 }
 

@@ -14,8 +14,14 @@ pub data Settings {
   max_read_bytes: ByteLimit,
 }
 
+// A warning takes many times the memory of the input that earns it, so a large window's faults are
+// handed over a few at a time.
+pub const max_faults = 4096
+
 pub data Fault { line_number: Int, problem: Problem }
 pub data Results { output: Output = Output(), faults: List<Fault> = [] }
+
+pub fn Results.is_full(self) -> Bool { @faults.size >= max_faults }
 
 // All that a stream has to show for its input, besides the results.
 pub data Progress { place: Place, totals: Totals }
@@ -25,6 +31,7 @@ pub type Stream {
   trimmer: Trimmer,
   pub readonly wanted: Size = 1,  // how large the next window should be, unless the input ends
 }
+  claim @wanted <= @parser.max_read_bytes + 1
 
 pub fn Stream.new(settings: Settings) -> Stream {
   Stream {
@@ -36,12 +43,17 @@ pub fn Stream.new(settings: Settings) -> Stream {
 pub fn Stream.totals(self) -> Totals { @trimmer.totals }
 
 // Replaces `results` with the window's, and returns how many bytes it has finished with. The next
-// window has to begin with the rest. `is_last` says that the input ends with this window.
+// window has to begin with the rest. `is_last` says that the input ends with this window, but
+// if the results are left full, the rest has to be fed even then.
 pub fn Stream.feed(edit self, window: [u8], is_last: Bool, edit results: Results) -> Size {
+  claim result <= window.size and results.faults.size <= max_faults
+  claim if is_last and not results.is_full() { result == window.size }
+
   results.output.clear()
   results.faults.clear()
   var used: Size = 0
-  while @parser.next(window, edit used, is_last) is some(entry) {
+  while not results.is_full() {
+    entry = @parser.next(window, edit used, is_last) else break
     match entry {
       :batch(text) => @trimmer.trim_batch(@parser.batch, text, edit results.output)
       :well_formed(name) => _ = @trimmer.trim(@parser.record.named(name), edit results.output)
@@ -53,7 +65,8 @@ pub fn Stream.feed(edit self, window: [u8], is_last: Bool, edit results: Results
   }
 
   // An unfinished read is scanned again from its start. Doubling keeps that work linear.
-  @wanted = min(2 * (window.size - used), @parser.max_read_bytes) + 1
+  unfinished = if results.is_full() { 0 } else { window.size - used }
+  @wanted = min(2 * unfinished, @parser.max_read_bytes) + 1
   used
 }
 
