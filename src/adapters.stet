@@ -14,8 +14,40 @@ pub data Adapter {
 // down.
 pub fn Adapter.allowance(self, overlap: Size) -> Int { Int(@mismatches) * overlap / @sequence.size }
 
-// The slow and obvious search, which defines the right answer. Only claims and tests call it, and
-// it mustn't share code with the fast one.
+// Whether the adapter is at the start of `rest`, which runs to the end of a read.
+pub spec fn Adapter.matches(self, rest: [u8]) -> Bool {
+  overlap = min(@sequence.size, rest.size)
+  overlap >= @min_overlap and @wrong_count(rest, overlap) * @sequence.size <= @mismatches * overlap
+}
+
+// How many of the first `count` letters differ from the adapter's.
+pub spec fn Adapter.wrong_count(self, rest: [u8], count: Int) -> Int {
+  decreases count
+  claim result >= 0
+
+  if count <= 0 {
+    0
+  } else {
+    @wrong_count(rest, count - 1) + Int(@is_wrong(rest, count - 1))
+  }
+}
+
+pub spec fn Adapter.is_wrong(self, rest: [u8], at: Int) -> Bool {
+  0 <= at < min(@sequence.size, rest.size) and rest[at].lower_ascii() != @sequence[at].lower_ascii()
+}
+
+pub proof fn wrong_count_grows(adapter: Adapter, rest: [u8], few: Int, more: Int) {
+  require few <= more
+  decreases more - few
+  claim adapter.wrong_count(rest, few) <= adapter.wrong_count(rest, more)
+  claim if few >= min(adapter.sequence.size, rest.size) {
+    adapter.wrong_count(rest, few) == adapter.wrong_count(rest, more)
+  }
+
+  if few < more { wrong_count_grows(adapter, rest, few, more - 1) }
+}
+
+// The slow and obvious search. Only tests call it, and it mustn't share code with the fast one.
 pub fn plain_earliest_match(adapters: [Adapter], letters: [u8]) -> Size {
   for start in 0..letters.size {
     if adapters.any(adapter => plain_matches(adapter, letters[start..])) { return start }
