@@ -14,6 +14,26 @@ pub data Adapter {
 // down.
 pub fn Adapter.allowance(self, overlap: Size) -> Int { Int(@mismatches) * overlap / @sequence.size }
 
+// Where a read is to be cut: at the first start where any adapter matches, or else at its end.
+pub spec fn earliest_match(adapters: [Adapter], letters: [u8]) -> Int {
+  opaque
+
+  claim is_earliest_match(result, adapters, letters)
+
+  range_list(0, letters.size).find_where(start => any_matches(adapters, letters[start..]))
+    else letters.size
+}
+
+pub spec fn is_earliest_match(cut: Int, adapters: [Adapter], letters: [u8]) -> Bool {
+  0 <= cut <= letters.size
+    and (cut == letters.size or any_matches(adapters, letters[cut..]))
+    and every start in 0..cut { not any_matches(adapters, letters[start..]) }
+}
+
+pub spec fn any_matches(adapters: [Adapter], rest: [u8]) -> Bool {
+  any adapter in adapters { adapter.matches(rest) }
+}
+
 // Whether the adapter is at the start of `rest`, which runs to the end of a read.
 pub spec fn Adapter.matches(self, rest: [u8]) -> Bool {
   overlap = min(@sequence.size, rest.size)

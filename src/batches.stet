@@ -28,6 +28,7 @@ pub type Batch {
   filled: Position = 0,
   layout: Layout = Layout(),
 }
+  claim every place in @places { place.end <= max_letters }
 
 pub fn Batch.new() -> Batch { Batch {} }
 
