@@ -3,6 +3,14 @@ import ./outputs { Output }
 
 pub data Read { name: [u8], letters: [u8], marks: [u8] } where letters.size == marks.size
 
+// A read as claims describe it, wherever its bytes are kept.
+pub spec data Original { name: List<u8>, letters: List<u8>, marks: List<u8> }
+  where letters.size == marks.size
+
+pub spec fn Read.original(self) -> Original {
+  Original { name: @name, letters: @letters, marks: @marks }
+}
+
 // The positions in a read from `start` up to, but not including, `end`.
 pub data Piece { start: Size, end: Size } where start <= end
 
@@ -11,7 +19,7 @@ pub fn Piece.size(self) -> Size { @end - @start }
 // Appends a piece of the read as four lines, without wrapping.
 pub fn Read.write(self, piece: Piece, edit output: Output) {
   require piece.end <= @letters.size
-  claim output.bytes() == (old output).bytes() + written(self, piece.start, piece.end)
+  claim output.bytes() == (old output).bytes() + written(@original(), piece.start, piece.end)
 
   output.add("@")
   output.add(@name)
@@ -23,7 +31,7 @@ pub fn Read.write(self, piece: Piece, edit output: Output) {
 }
 
 // The text of an unbroken piece of a read: the same positions of its letters and of its marks.
-pub spec fn written(original: Read, start: Int, end: Int) -> [u8] {
+pub spec fn written(original: Original, start: Int, end: Int) -> [u8] {
   require 0 <= start <= end <= original.letters.size
 
   ['@']

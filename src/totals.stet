@@ -11,6 +11,41 @@ pub type Totals {
 }
   claim @kept + @dropped + @malformed == @reads
 
+// Totals as claims describe them.
+pub spec data Counts {
+  reads: Int = 0,
+  kept: Int = 0,
+  dropped: Int = 0,
+  malformed: Int = 0,
+  with_adapter: Int = 0,
+  letters_in: Int = 0,
+  letters_out: Int = 0,
+}
+
+pub spec fn Counts.plus(self, more: Counts) -> Counts {
+  Counts {
+    reads: @reads + more.reads,
+    kept: @kept + more.kept,
+    dropped: @dropped + more.dropped,
+    malformed: @malformed + more.malformed,
+    with_adapter: @with_adapter + more.with_adapter,
+    letters_in: @letters_in + more.letters_in,
+    letters_out: @letters_out + more.letters_out,
+  }
+}
+
+pub spec fn Totals.counts(self) -> Counts {
+  Counts {
+    reads: @reads,
+    kept: @kept,
+    dropped: @dropped,
+    malformed: @malformed,
+    with_adapter: @with_adapter,
+    letters_in: @letters_in,
+    letters_out: @letters_out,
+  }
+}
+
 pub fn Totals.new() -> Totals { Totals {} }
 
 pub fn Totals.add_malformed(edit self) {

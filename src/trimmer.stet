@@ -7,7 +7,8 @@ import ./matcher { Matcher }
 import ./outputs { Output }
 import ./quality { Quality }
 import ./reads { Piece, Read }
-import ./totals { Totals }
+import ./rules { Rules }
+import ./totals { Counts, Totals }
 
 pub type Length = Int where it >= 1
 
@@ -21,8 +22,16 @@ pub type Trimmer {
   cuts: [Size; max_reads] = [0; max_reads],
   pieces: [Kept; max_reads] = [Kept { index: 0, start: 0, size: 0 }; max_reads],
 }
+  claim every method { @rules() == (old self).rules() }
+
+pub spec fn Trimmer.rules(self) -> Rules {
+  Rules { wanted: @matcher.wanted, min_quality: @min_quality, min_length: @min_length }
+}
 
 pub fn Trimmer.new(wanted: [Adapter], min_quality: Quality, min_length: Length) -> Trimmer {
+  claim result.rules() == Rules { wanted, min_quality, min_length }
+  claim result.totals.counts() == Counts {}
+
   Trimmer { matcher: Matcher(wanted), min_quality, min_length, totals: Totals() }
 }
 
@@ -31,19 +40,22 @@ pub fn Trimmer.take_totals(edit self) -> Totals { replace(edit @totals, Totals()
 pub fn Trimmer.add_totals(edit self, more: Totals) { @totals.add(more) }
 
 pub fn Trimmer.count_malformed(edit self) {
-  claim @totals.reads == old @totals.reads + 1 and @totals.malformed == old @totals.malformed + 1
-  claim @totals.kept == old @totals.kept
+  claim @totals.counts() == (old @totals).counts().plus(Counts { reads: 1, malformed: 1 })
 
   @totals.add_malformed()
 }
 
 // Returns the piece of the read that was kept, if any.
-pub fn Trimmer.trim(edit self, original: Read, edit output: Output) -> Piece? {
+pub fn Trimmer.trim(edit self, given: Read, edit output: Output) -> Piece? {
+  claim output.bytes() == (old output).bytes() + @rules().output_for(given.original())
+  claim @totals.counts() == (old @totals).counts().plus(@rules().counts_for(given.original()))
+
   // All that's ever written is an unbroken piece of the read, and it's long enough.
   claim if result is some(kept) {
-    kept.end <= original.letters.size
+    kept.end <= given.letters.size
       and kept.end - kept.start >= old @min_length
-      and output.bytes() == (old output).bytes() + reads.written(original, kept.start, kept.end)
+      and output.bytes()
+        == (old output).bytes() + reads.written(given.original(), kept.start, kept.end)
   } else {
     output.bytes() == (old output).bytes()
   }
@@ -55,11 +67,11 @@ pub fn Trimmer.trim(edit self, original: Read, edit output: Output) -> Piece? {
 
   // Adapters come first, since cutting off an unreliable end could leave too little of one to
   // match.
-  cut = @matcher.earliest_match(original.letters)
-  piece = piece_to_keep(original.marks, cut, @min_quality, @min_length)
-  if piece is some(kept) { original.write(kept, edit output) }
+  cut = @matcher.earliest_match(given.letters)
+  piece = piece_to_keep(given.marks, cut, @min_quality, @min_length)
+  if piece is some(kept) { given.write(kept, edit output) }
 
-  size = original.letters.size
+  size = given.letters.size
   @totals.add_well_formed(size, cut < size, piece.map(kept => kept.size()))
   piece
 }
@@ -120,6 +132,11 @@ fn piece_to_keep(marks: [u8], cut: Size, min_quality: Quality, min_length: Lengt
   require cut <= marks.size
   claim if result is some(kept) { quality.is_reliable_piece(kept, marks[..cut], min_quality) }
 
+  spec start = quality.reliable_start(marks[..cut], min_quality)
+  spec end = quality.reliable_end(marks[..cut], min_quality)
+  claim (result is not none) == (end - start >= min_length)
+  claim if result is some(kept) { kept.start == start and kept.end == end }
+
   // A read is never dropped if a long enough piece before the cut has reliable ends.
   claim if result is none {
     every first in 0..cut {
@@ -132,5 +149,6 @@ fn piece_to_keep(marks: [u8], cut: Size, min_quality: Quality, min_length: Lengt
   }
 
   piece = quality.reliable_piece(marks[..cut], min_quality)
+  proof quality.only_one_piece(piece, marks[..cut], min_quality)
   if piece.size() >= min_length { piece } else { none }
 }
