@@ -2,7 +2,7 @@
 // searched together. It stops at anything unusual, and leaves that to records.stet.
 import masks
 import ./layouts { Layout, block_at, max_letters, prefetch_distance }
-import ./reads { Piece, Read }
+import ./reads { Original, Piece, Read }
 
 pub const max_reads = max_letters / 64
 
@@ -29,13 +29,14 @@ pub type Batch {
   layout: Layout = Layout(),
 }
   claim every place in @places { place.end <= max_letters }
+  claim @letter_count == @places[..@count].sum(place => place.end - place.start)
 
 pub fn Batch.new() -> Batch { Batch {} }
 
 // Replaces the batch with well-formed reads from the start of the text, and returns how many bytes
 // they took. It may take none, and leaves at least 64 bytes after any that it takes.
 pub fn Batch.gather(edit self, text: [u8], max_read_bytes: Size) -> Size {
-  claim result <= text.size
+  claim result <= text.size and @is_from(text[..result])
 
   (@count, @letter_count, @line_count, @filled) = (0, 0, 0, 0)
   if text.first() != '@' { return 0 }
@@ -53,6 +54,9 @@ pub fn Batch.gather(edit self, text: [u8], max_read_bytes: Size) -> Size {
 
 // Adds the reads from `start` on that have the present layout, and returns where they end.
 simd fn Batch.gather_alike(edit self, text: [u8], start: Size, max_read_bytes: Size) -> Size {
+  proved require start < text.size and text[start] == '@' and @is_from(text[..start])
+  claim result < text.size and text[result] == '@' and @is_from(text[..result])
+
   size = @layout.letter_count
   if size == 0 { return start }
 
@@ -60,6 +64,9 @@ simd fn Batch.gather_alike(edit self, text: [u8], start: Size, max_read_bytes: S
   max_heading_bytes = max_read_bytes - @layout.size
   var at = start, count = @count, filled = @filled
   while filled + stride <= max_letters {
+    invariant @places[..count].sum(place => place.end - place.start)
+      == @letter_count + (count - @count) * size
+
     newline = find_newline(text, at) else break
     var heading_end = newline
     while text[heading_end - 1] == '\r' { heading_end -= 1 }
@@ -108,46 +115,135 @@ pub fn Batch.read_in(self, index: Size, text: [u8]) -> Read {
   }
 }
 
+// Whether the batch's headings are in this text.
+pub spec fn Batch.is_from(self, text: [u8]) -> Bool {
+  every index in 0..@count {
+    heading = @headings[index]
+    heading.start < heading.end <= text.size and text[heading.start] == '@'
+  }
+}
+
+pub spec fn Batch.original(self, index: Int, text: [u8]) -> Original {
+  require 0 <= index < max_reads
+
+  Piece { start, end } = @places[index]
+  heading = @headings[index]
+  Original {
+    name: if heading.start < heading.end <= text.size {
+      text[heading.start + 1..heading.end]
+    } else {
+      []
+    },
+    letters: @letters[start..end],
+    marks: @marks[64 + start..64 + end],
+  }
+}
+
+// The first `count` of the batch's reads.
+pub spec fn Batch.originals(self, text: [u8], count: Int) -> [Original] {
+  require count <= max_reads
+  decreases count
+  claim result.size == max(count, 0)
+  claim every index in 0..count { result[index] == @original(index, text) }
+
+  if count <= 0 { [] } else { @originals(text, count - 1) + [@original(count - 1, text)] }
+}
+
 // A piece of one of a batch's reads.
 pub data Kept { index: u8 where it < max_reads, start: Position, size: Position }
 
 // Does as `Read.write` for each piece, from the start of `room`, and returns how many bytes that
 // took. It copies whole blocks, so it needs `overshoot` more.
 pub simd fn Batch.write(self, pieces: [Kept], text: [u8], edit room: [u8]) -> Size {
+  claim result <= room.size and room[..result] == @written(pieces, text)
+
   var at: Size = 0
-  for piece in pieces {
+  for done, piece in pieces {
+    invariant at <= room.size and room[..at] == @written(pieces[..done], text)
+
     for block in 0..5 { room.prefetch(at + prefetch_distance + 64 * block) }
-    heading = @headings[piece.index]
-    copy_blocks<1>(text, heading.start, heading.size(), edit room, at)
-    at += heading.size()
-    room[at] = '\n'
-    copy_blocks<3>(@letters, piece.start, piece.size, edit room, at + 1)
-    at += 1 + piece.size
-    room.store_le32(at, plus_line)
-    copy_blocks<3>(@marks, 64 + piece.start, piece.size, edit room, at + 3)
-    at += 3 + piece.size
-    room[at] = '\n'
-    at += 1
+    at = @write_piece(piece, text, edit room, at)
   }
 
   at
 }
 
+inline fn Batch.write_piece(self, piece: Kept, text: [u8], edit room: [u8], start: Size) -> Size {
+  proved require start <= room.size
+  claim result <= room.size and room[..result] == (old room)[..start] + @written_for(piece, text)
+
+  heading = @headings[piece.index]
+  var at = put_blocks<1>(text, heading.start, heading.size(), edit room, start)
+  at = put_newline(edit room, at)
+  at = put_blocks<3>(@letters, piece.start, piece.size, edit room, at)
+  at = put_plus_line(edit room, at)
+  at = put_blocks<3>(@marks, 64 + piece.start, piece.size, edit room, at)
+  put_newline(edit room, at)
+}
+
+pub spec fn Batch.written(self, pieces: [Kept], text: [u8]) -> [u8] {
+  last = pieces.last() else return []
+  @written(pieces[..pieces.size - 1], text) + @written_for(last, text)
+}
+
+pub spec fn Batch.written_for(self, piece: Kept, text: [u8]) -> [u8] {
+  heading = @headings[piece.index]
+  end = piece.start + piece.size
+  if heading.end > text.size or end > @letters.size { return [] }
+
+  text[heading.start..heading.end]
+    + ['\n']
+    + @letters[piece.start..end]
+    + ['\n', '+', '\n']
+    + @marks[64 + piece.start..64 + end]
+    + ['\n']
+}
+
 pub const overshoot = 3 * 64
 const plus_line = "\n+\n_".bytes.load_le32(0)
 
+// This and the next two write at `at`, and return where what they wrote ends.
+inline fn put_newline(edit to: [u8], at: Size) -> Size {
+  claim result == at + 1 and result <= to.size and to[..result] == (old to)[..at] + ['\n']
+
+  to[at] = '\n'
+  at + 1
+}
+
+inline fn put_plus_line(edit to: [u8], at: Size) -> Size {
+  claim result == at + 3
+    and result <= to.size
+    and to[..result] == (old to)[..at] + ['\n', '+', '\n']
+
+  to.store_le32(at, plus_line)
+  at + 3
+}
+
 // Always copies the first few blocks, since the size is hard to predict, but is usually within
 // them.
-inline fn copy_blocks<blocks>(from: [u8], start: Size, size: Size, edit to: [u8], at: Size) {
+inline fn put_blocks<blocks>(from: [u8], start: Size, size: Size, edit to: [u8], at: Size) -> Size {
+  claim result == at + size
+    and result <= to.size
+    and start + size <= from.size
+    and to[..result] == (old to)[..at] + from[start..start + size]
+
   source = from[start..start + 64 * blocks]
   edit target = to[at..at + 64 * blocks]
   for block in 0..blocks {
+    invariant every i in 0..64 * block { target[i] == source[i] }
+
     target[64 * block..64 * block + 64].copy_from(block_at(source, 64 * block))
   }
 
   var done = 64 * blocks
   while done < size {
+    invariant done >= 0 and at + done <= to.size and start + done <= from.size
+    invariant every i in 0..at { to[i] == (old to)[i] }
+    invariant every i in at..at + done { to[i] == from[start + i - at] }
+
     to[at + done..at + done + 64].copy_from(block_at(from, start + done))
     done += 64
   }
+
+  at + size
 }

@@ -35,6 +35,8 @@ pub fn Parser.next(edit self, window: [u8], edit at: Size, is_last: Bool) -> Ent
   require at <= window.size
   claim old at <= at <= window.size and @max_read_bytes == old @max_read_bytes
 
+  claim if result is some(:batch(text)) { @batch.is_from(text) }
+
   // The caller never has to keep more than one read's worth, and nothing is left over at the end.
   claim if result is none { window.size - at <= @max_read_bytes }
   claim if result is none and is_last { at == window.size }

@@ -76,22 +76,40 @@ pub fn Trimmer.trim(edit self, given: Read, edit output: Output) -> Piece? {
   piece
 }
 
-// Does what `trim` would for each read of a batch that was gathered from `text`. Only a test
-// checks that it writes the same.
+// Does what `trim` would for each read of a batch that was gathered from `text`.
 pub simd fn Trimmer.trim_batch(edit self, batch: Batch, text: [u8], edit output: Output) {
+  spec originals = batch.originals(text, batch.count)
+  proved require batch.is_from(text)
+  claim output.bytes() == (old output).bytes() + @rules().output(originals)
+  claim @totals.counts() == (old @totals).counts().plus(@rules().counts(originals))
   claim @totals.reads == old @totals.reads + batch.count
   claim @totals.malformed == old @totals.malformed
 
   places = batch.places[..batch.count]
   @matcher.earliest_matches(batch.letters, places, edit @cuts[..batch.count])
 
+  spec followed = @rules()
   var kept: Size = 0, with_adapter: Size = 0, letters_out: Size = 0
   for index, place in places {
+    invariant kept <= index
+    invariant batch.written(@pieces[..kept], text) == followed.output(batch.originals(text, index))
+    invariant followed.counts(batch.originals(text, index)) == Counts {
+      reads: index,
+      kept,
+      dropped: index - kept,
+      with_adapter,
+      letters_in: batch.places[..index].sum(each => each.end - each.start),
+      letters_out,
+    }
+
     cut = @cuts[index]
     piece = reliable_piece_in(batch, place.start, cut, @min_quality)
 
     // Whether a read is kept is hard to predict, so it's listed anyway, and may be overwritten.
+    spec listed = @pieces[..kept]
     @pieces[kept] = Kept { index: u8(index), start: piece.start, size: piece.size() }
+    prove @pieces[..kept] == listed and @pieces[..kept + 1] == listed + [@pieces[kept]]
+    proof piece_follows_rules(followed, batch, text, cut, @pieces[kept])
     is_kept = piece.size() >= @min_length
     kept += Int(is_kept)
     letters_out += Int(is_kept) * piece.size()
@@ -104,6 +122,37 @@ pub simd fn Trimmer.trim_batch(edit self, batch: Batch, text: [u8], edit output:
     (edit room) => batch.write(@pieces[..kept], text, edit room),
   )
   @totals.add_batch(batch.count, kept, with_adapter, batch.letter_count, letters_out)
+}
+
+proof fn piece_follows_rules(followed: Rules, batch: Batch, text: [u8], cut: Int, piece: Kept) {
+  place = batch.places[piece.index]
+  original = batch.original(piece.index, text)
+  is_kept = piece.size >= followed.min_length
+
+  require batch.is_from(text), piece.index < batch.count, followed.min_length >= 1
+  require cut == place.start + followed.cut(original), place.start <= piece.start
+  require quality.is_reliable_piece(
+    Piece { start: piece.start - place.start, end: piece.start + piece.size - place.start },
+    batch.marks[64 + place.start..64 + cut],
+    followed.min_quality,
+  )
+
+  claim followed.output_for(original) == if is_kept { batch.written_for(piece, text) } else { [] }
+  claim followed.counts_for(original) == Counts {
+    reads: 1,
+    kept: Int(is_kept),
+    dropped: Int(not is_kept),
+    with_adapter: Int(cut < place.end),
+    letters_in: place.end - place.start,
+    letters_out: if is_kept { piece.size } else { 0 },
+  }
+
+  marks = original.marks[..followed.cut(original)]
+  start = piece.start - place.start
+  prove marks == batch.marks[64 + place.start..64 + cut]
+  quality.only_one_piece(Piece { start, end: start + piece.size }, marks, followed.min_quality)
+  unfold followed.output_for(original)
+  unfold followed.counts_for(original)
 }
 
 // Usually the first letter is reliable, and so is one of the last 64 before the cut. The positions
