@@ -1,6 +1,7 @@
 // The text of one read: `@` and a name, lines of letters, a `+` line, and lines of marks.
 //
 // `@` and `+` are marks too, so only their number says where the marks end.
+import ./grammar
 import ./reads { Read }
 
 pub table Problem | message: Str {
@@ -22,8 +23,12 @@ pub type Shape =
   | broken(Problem, starts_like_a_read: Bool)  // there's no telling where the record ends
 
 // A position in some text, which moves a line at a time.
-pub type Lines { text: [u8], pub readonly at: Size = 0, pub readonly breaks_passed: Size = 0 }
-  where at <= text.size
+pub type Lines {
+  pub readonly text: [u8],
+  pub readonly at: Size = 0,
+  pub readonly breaks_passed: Size = 0,
+} where at <= text.size
+  claim @breaks_passed == grammar.line_count(@text[..@at])
 
 pub fn Lines.new(text: [u8]) -> Lines { Lines { text } }
 
@@ -32,7 +37,12 @@ pub fn Lines.is_at_end(self) -> Bool { @at == @text.size }
 fn Lines.is_at_end_or_name(self) -> Bool { @is_at_end() or @text[@at] == '@' }
 
 pub inline fn Lines.skip_breaks(edit self) {
+  claim @text == old @text and @at == grammar.after_breaks(@text, old @at)
+
   while @at < @text.size and @text[@at] is '\n' | '\r' {
+    invariant @breaks_passed == grammar.line_count(@text[..@at])
+    invariant grammar.after_breaks(@text, @at) == grammar.after_breaks(@text, old @at)
+
     @breaks_passed += Int(@text[@at] == '\n')
     @at += 1
   }
@@ -40,6 +50,10 @@ pub inline fn Lines.skip_breaks(edit self) {
 
 // Returns the rest of this line, and moves on to the next line that isn't blank.
 inline fn Lines.take_line(edit self) -> [u8] {
+  spec line = grammar.line(old @text, old @at)
+  claim @text == old @text and result == line.bytes and @at == line.end
+
+  proof unfold grammar.line(@text, @at)
   start = @at
   var end = start + @text[start..].find_or_end('\n')
   @at = end
@@ -51,14 +65,45 @@ inline fn Lines.take_line(edit self) -> [u8] {
 // Unwraps the record at `lines`. The answer depends on no byte after the one that `lines` is left
 // on, so unless that's the end of the text, more input can't change it.
 pub inline fn Unwrapped.scan(edit self, edit lines: Lines) -> Shape {
+  spec framing = grammar.framing(old lines.text)
+  proved require lines.at == 0
+  claim lines.text == old lines.text and lines.at == framing.end
+  claim match result {
+    :framed(name) => {
+      framing.problem is none
+        and framing.starts_like_a_read
+        and name == framing.name
+        and @letters == framing.letters
+        and @marks == framing.marks
+    }
+    :broken(problem, is_read) =>
+      framing.problem == problem and framing.starts_like_a_read == is_read
+  }
+
+  spec text = lines.text
+  proof unfold grammar.framing(text)
   @letters.clear()
   @marks.clear()
 
   heading = lines.take_line()
   if heading.size < 2 or heading[0] != '@' { return :broken(:no_name, false) }
 
+  spec letters_at = lines.at
+  spec all_letters = grammar.letter_lines(text, letters_at)
   var first_line_size: Size = 0
   loop {
+    spec rest = grammar.letter_lines(lines.text, lines.at)
+
+    invariant lines.text == text
+      and all_letters.bytes == @letters + rest.bytes
+      and all_letters.end == rest.end
+    invariant first_line_size <= @letters.size and lines.at >= letters_at
+    invariant if lines.at == letters_at {
+      @letters.is_empty()
+    } else {
+      first_line_size > 0 and @letters[..first_line_size] == grammar.line(text, letters_at).bytes
+    }
+
     if lines.is_at_end_or_name() {
       return :broken(:no_separator, is_dna(@letters[..first_line_size]))
     }
@@ -69,7 +114,16 @@ pub inline fn Unwrapped.scan(edit self, edit lines: Lines) -> Shape {
     @letters.extend(line)
   }
 
-  while @marks.size < @letters.size and not lines.is_at_end() { @marks.extend(lines.take_line()) }
+  spec all_marks = grammar.mark_lines(text, lines.at, @letters.size)
+  while @marks.size < @letters.size and not lines.is_at_end() {
+    spec rest = grammar.mark_lines(lines.text, lines.at, @letters.size - @marks.size)
+
+    invariant lines.text == text
+      and all_marks.bytes == @marks + rest.bytes
+      and all_marks.end == rest.end
+
+    @marks.extend(lines.take_line())
+  }
 
   // If marks are missing, the next name can make up their number by chance. Then what follows is
   // that read's letters, and not a name.
@@ -80,16 +134,32 @@ pub inline fn Unwrapped.scan(edit self, edit lines: Lines) -> Shape {
   :framed(heading[1..])
 }
 
-fn is_dna(line: [u8]) -> Bool { not line.is_empty() and line.all(byte => is_letter(byte)) }
+fn is_dna(line: [u8]) -> Bool {
+  claim result == (line.size > 0 and grammar.are_letters(line))
+
+  not line.is_empty() and line.all(byte => is_letter(byte))
+}
 
 // Neither loop stops early, so that both are vectorized.
 pub simd fn Unwrapped.bad_character(self) -> Problem? {
+  claim if not grammar.are_marks(@marks) {
+    result == :bad_mark
+  } else if not grammar.are_letters(@letters) {
+    result == :bad_letter
+  } else {
+    result is none
+  }
+
   var bad_letters = u8(0), bad_marks = u8(0)
-  for byte in @letters {
+  for at, byte in @letters {
+    invariant (bad_letters == 0) == grammar.are_letters(@letters[..at])
+
     bad_letters |= if is_letter(byte) { 0 } else { 1 }
   }
 
-  for byte in @marks {
+  for at, byte in @marks {
+    invariant (bad_marks == 0) == grammar.are_marks(@marks[..at])
+
     bad_marks |= if byte is '!'..='~' { 0 } else { 1 }
   }
 

@@ -1,0 +1,128 @@
+// Which reads an input holds. This is README.md's "The format" and NOTES.md's rules for damage, for
+// claims to use. It sees all of the input at once, and mustn't share code with the parser.
+import ./records { Problem }
+
+pub spec fn is_break(byte: u8) -> Bool { byte is '\n' | '\r' }
+
+pub spec fn are_letters(bytes: [u8]) -> Bool {
+  every byte in bytes { is_letter(byte) }
+}
+
+pub spec fn is_letter(byte: u8) -> Bool {
+  byte is 'A' | 'C' | 'G' | 'T' | 'N' | 'a' | 'c' | 'g' | 't' | 'n'
+}
+
+pub spec fn are_marks(bytes: [u8]) -> Bool {
+  every byte in bytes { '!' <= byte <= '~' }
+}
+
+// The first LF from `at` on, or the end of the text.
+pub spec fn line_end(text: [u8], at: Int) -> Int {
+  require 0 <= at <= text.size
+  decreases text.size - at
+  claim at <= result <= text.size and (result == text.size or text[result] == '\n')
+  claim every i in at..result { text[i] != '\n' }
+
+  if at == text.size or text[at] == '\n' { at } else { line_end(text, at + 1) }
+}
+
+pub spec fn after_breaks(text: [u8], at: Int) -> Int {
+  require 0 <= at <= text.size
+  decreases text.size - at
+  claim at <= result <= text.size and (result == text.size or not is_break(text[result]))
+  claim every i in at..result { is_break(text[i]) }
+
+  if at < text.size and is_break(text[at]) { after_breaks(text, at + 1) } else { at }
+}
+
+// Where the CRs that come just before `end` begin.
+pub spec fn before_returns(text: [u8], start: Int, end: Int) -> Int {
+  require 0 <= start <= end <= text.size
+  decreases end
+  claim start <= result <= end and (result == start or text[result - 1] != '\r')
+  claim every i in result..end { text[i] == '\r' }
+
+  if end > start and text[end - 1] == '\r' { before_returns(text, start, end - 1) } else { end }
+}
+
+// Some lines without their breaks, and where the next line that isn't blank begins.
+pub spec data Taken { bytes: List<u8> = [], end: Int }
+
+pub spec fn line(text: [u8], at: Int) -> Taken {
+  opaque
+
+  require 0 <= at <= text.size
+  claim at <= result.end <= text.size and (at == text.size or at < result.end)
+  claim result.end == text.size or not is_break(text[result.end])
+  claim if at < text.size and not is_break(text[at]) { result.bytes.size > 0 }
+
+  end = line_end(text, at)
+  Taken { bytes: text[at..before_returns(text, at, end)], end: after_breaks(text, end) }
+}
+
+pub spec fn is_end_or_name(text: [u8], at: Int) -> Bool {
+  require 0 <= at <= text.size
+
+  at == text.size or text[at] == '@'
+}
+
+// Letters run up to a line with only `+`, unless a name or the end comes first.
+pub spec fn letter_lines(text: [u8], at: Int) -> Taken {
+  require 0 <= at <= text.size
+  decreases text.size - at
+  claim at <= result.end <= text.size
+
+  first = line(text, at)
+  if is_end_or_name(text, at) or first.bytes == ['+'] { return Taken { end: at } }
+  rest = letter_lines(text, first.end)
+  Taken { bytes: first.bytes + rest.bytes, end: rest.end }
+}
+
+// Marks run on until there are enough, whatever they look like.
+pub spec fn mark_lines(text: [u8], at: Int, needed: Int) -> Taken {
+  require 0 <= at <= text.size
+  decreases text.size - at
+  claim at <= result.end <= text.size
+
+  if needed <= 0 or at == text.size { return Taken { end: at } }
+  first = line(text, at)
+  rest = mark_lines(text, first.end, needed - first.bytes.size)
+  Taken { bytes: first.bytes + rest.bytes, end: rest.end }
+}
+
+// The shape of a record, before its size and its characters are judged.
+pub spec data Framing {
+  end: Int,
+  problem: Problem? = none,
+  starts_like_a_read: Bool = true,
+  name: List<u8> = [],
+  letters: List<u8> = [],
+  marks: List<u8> = [],
+}
+
+pub spec fn framing(text: [u8]) -> Framing {
+  opaque
+
+  claim 0 <= result.end <= text.size and (text.is_empty() or result.end > 0)
+  claim result.letters.size == result.marks.size
+
+  heading = line(text, 0)
+  if heading.bytes.size < 2 or heading.bytes[0] != '@' {
+    return Framing { end: heading.end, problem: :no_name, starts_like_a_read: false }
+  }
+
+  letters = letter_lines(text, heading.end)
+  starts_like_a_read = letters.end > heading.end and are_letters(line(text, heading.end).bytes)
+  if is_end_or_name(text, letters.end) {
+    return Framing { end: letters.end, problem: :no_separator, starts_like_a_read }
+  }
+
+  marks = mark_lines(text, line(text, letters.end).end, letters.bytes.size)
+  if marks.bytes.size != letters.bytes.size or not is_end_or_name(text, marks.end) {
+    return Framing { end: marks.end, problem: :wrong_length, starts_like_a_read }
+  }
+
+  Framing { end: marks.end, name: heading.bytes[1..], letters: letters.bytes, marks: marks.bytes }
+}
+
+pub spec fn line_count(text: [u8]) -> Int { text.count(byte => byte == '\n') }
