@@ -1,5 +1,6 @@
 // Which reads an input holds. This is README.md's "The format" and NOTES.md's rules for damage, for
 // claims to use. It sees all of the input at once, and mustn't share code with the parser.
+import ./reads { Original }
 import ./records { Problem }
 
 pub spec fn is_break(byte: u8) -> Bool { byte is '\n' | '\r' }
@@ -126,3 +127,80 @@ pub spec fn framing(text: [u8]) -> Framing {
 }
 
 pub spec fn line_count(text: [u8]) -> Int { text.count(byte => byte == '\n') }
+
+// All that matters about the input that came before.
+pub spec data State {
+  line_number: Int = 1,
+  is_in_damage: Bool = false,
+  is_skipping_line: Bool = false,
+}
+
+pub spec data Warning { line_number: Int, problem: Problem }
+
+// The well-formed reads and the malformed ones, each in order.
+pub spec data Found { reads: List<Original> = [], warnings: List<Warning> = [] }
+
+pub spec fn Found.plus(self, more: Found) -> Found {
+  Found { reads: @reads + more.reads, warnings: @warnings + more.warnings }
+}
+
+// What's found in the first `size` bytes of a text, and the state after them.
+pub spec data Step { size: Int, state: State, found: Found = Found {} }
+
+// `limit` is --max-read-bytes.
+pub spec fn parsed(text: [u8], state: State, limit: Size) -> Found {
+  opaque
+
+  decreases 2 * text.size + Int(not state.is_skipping_line)
+
+  if text.is_empty() { return Found {} }
+  step = first_step(text, state, limit)
+  step.found.plus(parsed(text[step.size..], step.state, limit))
+}
+
+pub spec fn first_step(text: [u8], state: State, limit: Size) -> Step {
+  require text.size > 0
+  claim 0 <= result.size <= text.size
+  claim result.size > 0 or (result.state.is_skipping_line and not state.is_skipping_line)
+
+  if text[0] == '\n' {
+    Step {
+      size: 1,
+      state: State { ..state, line_number: state.line_number + 1, is_skipping_line: false },
+    }
+  } else if text[0] == '\r' or state.is_skipping_line {
+    Step { size: 1, state }
+  } else {
+    record = framing(text.first_items(limit + 1))
+    judged(record, line_count(text[..record.end]), state, limit)
+  }
+}
+
+pub spec fn judged(record: Framing, lines: Int, state: State, limit: Int) -> Step {
+  require record.letters.size == record.marks.size
+
+  if record.end > limit { return given_up(:too_large, record, state) }
+  if record.problem is some(problem) { return given_up(problem, record, state) }
+  if not are_marks(record.marks) { return given_up(:bad_mark, record, state) }
+
+  found = if are_letters(record.letters) {
+    Found { reads: [Original { name: record.name, letters: record.letters, marks: record.marks }] }
+  } else {
+    warned(:bad_letter, state)
+  }
+
+  Step { size: record.end, state: State { line_number: state.line_number + lines }, found }
+}
+
+spec fn given_up(problem: Problem, record: Framing, state: State) -> Step {
+  is_new = record.starts_like_a_read or not state.is_in_damage
+  Step {
+    size: 0,
+    state: State { ..state, is_in_damage: true, is_skipping_line: true },
+    found: if is_new { warned(problem, state) } else { Found {} },
+  }
+}
+
+spec fn warned(problem: Problem, state: State) -> Found {
+  Found { warnings: [Warning { line_number: state.line_number, problem }] }
+}
