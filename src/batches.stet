@@ -1,8 +1,10 @@
 // The parser's fast path, which unwraps a run of ordinary reads side by side, so that they can be
 // searched together. It stops at anything unusual, and leaves that to records.stet.
 import masks
+import ./grammar
 import ./layouts { Layout, block_at, max_letters, prefetch_distance }
 import ./reads { Original, Piece, Read }
+import ./wrappings { Wrapping }
 
 pub const max_reads = max_letters / 64
 
@@ -25,6 +27,7 @@ pub type Batch {
   pub readonly count: ReadCount = 0,
   pub readonly letter_count: Size = 0,
   pub readonly line_count: Size = 0,
+  pub readonly run: ProofOnly<List<Wrapping>> = proof_only([]),  // how the reads were written
   filled: Position = 0,
   layout: Layout = Layout(),
 }
@@ -36,13 +39,18 @@ pub fn Batch.new() -> Batch { Batch {} }
 // Replaces the batch with well-formed reads from the start of the text, and returns how many bytes
 // they took. It may take none, and leaves at least 64 bytes after any that it takes.
 pub fn Batch.gather(edit self, text: [u8], max_read_bytes: Size) -> Size {
-  claim result <= text.size and @is_from(text[..result])
+  claim result <= text.size and @holds(text[..result], @count, max_read_bytes)
+  claim @line_count == grammar.line_count(text[..result])
+  claim result == 0 or text.get(result) == '@'
 
+  @run = proof_only([])
   (@count, @letter_count, @line_count, @filled) = (0, 0, 0, 0)
   if text.first() != '@' { return 0 }
 
   var at = @gather_alike(text, 0, max_read_bytes)
   while @filled + @layout.letter_count <= max_letters {
+    invariant @has_gathered(text, at, max_read_bytes)
+
     if not @layout.learn(text[at..].cut('\n').1 else []) { break }
     end = @gather_alike(text, at, max_read_bytes)
     if end == at { break }
@@ -54,8 +62,8 @@ pub fn Batch.gather(edit self, text: [u8], max_read_bytes: Size) -> Size {
 
 // Adds the reads from `start` on that have the present layout, and returns where they end.
 simd fn Batch.gather_alike(edit self, text: [u8], start: Size, max_read_bytes: Size) -> Size {
-  proved require start < text.size and text[start] == '@' and @is_from(text[..start])
-  claim result < text.size and text[result] == '@' and @is_from(text[..result])
+  proved require @has_gathered(text, start, max_read_bytes)
+  claim @has_gathered(text, result, max_read_bytes)
 
   size = @layout.letter_count
   if size == 0 { return start }
@@ -66,6 +74,9 @@ simd fn Batch.gather_alike(edit self, text: [u8], start: Size, max_read_bytes: S
   while filled + stride <= max_letters {
     invariant @places[..count].sum(place => place.end - place.start)
       == @letter_count + (count - @count) * size
+    invariant at < text.size and text[at] == '@' and @holds(text[..at], count, max_read_bytes)
+    invariant every index in 0..count { @places[index].end <= filled }
+    invariant grammar.line_count(text[..at]) == @line_count + (count - @count) * @layout.line_count
 
     newline = find_newline(text, at) else break
     var heading_end = newline
@@ -81,6 +92,31 @@ simd fn Batch.gather_alike(edit self, text: [u8], start: Size, max_read_bytes: S
 
     @headings[count] = Piece { start: at, end: heading_end }
     @places[count] = Piece { start: filled, end: filled + size }
+    spec body = text[newline + 1..]
+    spec wrapping = Wrapping {
+      original: Original {
+        name: text[at + 1..heading_end],
+        letters: @letters[filled..filled + size],
+        marks: @marks[64 + filled..64 + filled + size],
+      },
+      after_name: text[heading_end..newline + 1],
+      letter_lines: @layout.letter_lines(body),
+      after_plus: @layout.after_plus(body),
+      mark_lines: @layout.mark_lines(body),
+    }
+
+    proof {
+      unfold @layout.holds(body, @letters[filled..], @marks[64 + filled..])
+      end = newline + 1 + @layout.size
+      prove wrapping.is_well_formed()
+      prove text[..end] == text[..at] + text[at..newline] + ['\n'] + body[..@layout.size]
+      prove grammar.line_count(text[at..newline]) == 0
+      prove grammar.line_count(text[..end]) == grammar.line_count(text[..at]) + @layout.line_count
+      prove text[..end] == text[..at] + wrapping.text()
+      wrappings.text_of_one_more(@run, wrapping)
+    }
+
+    @run = proof_only(@run + [wrapping])
     count += 1
     filled += stride
     at = newline + 1 + @layout.size
@@ -94,6 +130,12 @@ simd fn Batch.gather_alike(edit self, text: [u8], start: Size, max_read_bytes: S
 
 // Doesn't look in a last block that's short.
 inline fn find_newline(text: [u8], from: Size) -> Size? {
+  claim if result is some(newline) {
+    from <= newline < text.size
+      and text[newline] == '\n'
+      and every i in from..newline { text[i] != '\n' }
+  }
+
   var at = from
   while at + 64 <= text.size {
     block = block_at(text, at)
@@ -113,6 +155,31 @@ pub fn Batch.read_in(self, index: Size, text: [u8]) -> Read {
     letters: @letters[start..end],
     marks: @marks[64 + start..64 + end],
   }
+}
+
+// The text is just the batch's first `count` reads, each well-formed and within the limit.
+pub spec fn Batch.holds(self, text: [u8], count: Int, limit: Int) -> Bool {
+  count == @run.size
+    and count <= max_reads
+    and text == wrappings.text_of(@run)
+    and every index, wrapping in @run {
+      (heading, place) = (@headings[index], @places[index])
+      wrapping.is_well_formed()
+        and wrapping.text().size <= limit
+        and heading.start < heading.end <= text.size
+        and text[heading.start] == '@'
+        and place.end <= max_letters
+        and text[heading.start + 1..heading.end] == wrapping.original.name
+        and @letters[place.start..place.end] == wrapping.original.letters
+        and @marks[64 + place.start..64 + place.end] == wrapping.original.marks
+    }
+}
+
+spec fn Batch.has_gathered(self, text: [u8], end: Size, limit: Int) -> Bool {
+  text.get(end) == '@'
+    and @holds(text[..end], @count, limit)
+    and @line_count == grammar.line_count(text[..end])
+    and every index in 0..@count { @places[index].end <= @filled }
 }
 
 // Whether the batch's headings are in this text.

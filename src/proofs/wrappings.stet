@@ -138,3 +138,9 @@ proof fn takes_marks(text: [u8], start: Int, end: Int) {
   takes_line(text, start, end)
   takes_marks(text, grammar.line(text, start).end, end)
 }
+
+pub proof fn text_of_one_more(run: [Wrapping], wrapping: Wrapping) {
+  claim text_of(run + [wrapping]) == text_of(run) + wrapping.text()
+
+  if not run.is_empty() { text_of_one_more(run[1..], wrapping) }
+}
