@@ -1,6 +1,9 @@
 // Splits a stream into reads, and finds its place again after a malformed one.
 import ./batches { Batch }
+import ./grammar { Found, State, Warning }
+import ./reads { Original }
 import ./records { Lines, Problem, Unwrapped }
+import ./windows { Point, Window }
 
 // The most input that one read may take, with its name, its line breaks and the blank lines after
 // it.
@@ -19,6 +22,14 @@ pub data Place {
   is_skipping_line: Bool = false,  // the rest of this line belongs to a broken record
 }
 
+pub spec fn Place.state(self) -> State {
+  State {
+    line_number: @line_number,
+    is_in_damage: @is_in_damage,
+    is_skipping_line: @is_skipping_line,
+  }
+}
+
 pub type Parser {
   pub readonly max_read_bytes: ByteLimit,
   pub place: Place = Place {},
@@ -28,11 +39,31 @@ pub type Parser {
 
 pub fn Parser.new(max_read_bytes: ByteLimit) -> Parser { Parser { max_read_bytes } }
 
+pub spec fn Parser.point(self, at: Int) -> Point { Point { at, state: @place.state() } }
+
+// What the entry that was just returned stands for.
+pub spec fn Parser.found(self, entry: Entry?) -> Found {
+  match entry {
+    some(:batch(text)) => Found { reads: @batch.originals(text, @batch.count) }
+    some(:well_formed(name)) if @record.letters.size == @record.marks.size => {
+      Found { reads: [Original { name, letters: @record.letters, marks: @record.marks }] }
+    }
+    some(:malformed(line_number, problem)) => Found { warnings: [Warning { line_number, problem }] }
+    else => Found {}
+  }
+}
+
 // Returns the entry at `at`, and moves that past the bytes that it has finished with. Returns none
 // if the window has no whole entry left, and the next window then has to begin with the rest.
 // `is_last` says that the input ends with this window.
 pub fn Parser.next(edit self, window: [u8], edit at: Size, is_last: Bool) -> Entry? {
+  spec seen = Window { bytes: window, is_last, limit: old @max_read_bytes }
+  spec start = (old self).point(old at)
   require at <= window.size
+
+  // The entry is just what comes next in the input, so none is lost, repeated or changed.
+  claim seen.leads(start, @found(result), @point(at))
+  claim if result is some(:well_formed(_)) { @record.letters.size == @record.marks.size }
   claim old at <= at <= window.size and @max_read_bytes == old @max_read_bytes
 
   claim if result is some(:batch(text)) { @batch.is_from(text) }
@@ -43,14 +74,21 @@ pub fn Parser.next(edit self, window: [u8], edit at: Size, is_last: Bool) -> Ent
 
   loop {
     decreases 2 * (window.size - at) + Int(not @place.is_skipping_line)
+    invariant @max_read_bytes == old @max_read_bytes and seen.leads(start, Found {}, @point(at))
 
+    proof windows.leads_to_line(seen, @point(at))
     at += @skip_to_line(window[at..])
+    spec here = @point(at)
+    prove seen.leads(start, Found {}, here)
     if at == window.size { return none }
 
     // In a damaged stretch, most lines would be tried in vain.
     text = window[at..]
     gathered = if @place.is_in_damage { 0 } else { @batch.gather(text, @max_read_bytes) }
     if gathered > 0 {
+      proof windows.leads_over_run(seen, at, @place.line_number, @batch.run)
+      prove @batch.originals(text.first_items(gathered + 64), @batch.count)
+        == @batch.run.map(wrapping => wrapping.original)
       @place.line_number += @batch.line_count
       at += gathered
       return :batch(text[..gathered + 64])
@@ -61,6 +99,7 @@ pub fn Parser.next(edit self, window: [u8], edit at: Size, is_last: Bool) -> Ent
     is_too_large = lines.at > @max_read_bytes
     if lines.is_at_end() and not is_too_large and not is_last { return none }
 
+    proof windows.leads_over_record(seen, here)
     line_number = @place.line_number
     (problem, starts_like_a_read): (Problem, Bool) = match shape {
       :framed(name) if not is_too_large => {
@@ -92,12 +131,16 @@ pub fn Parser.next(edit self, window: [u8], edit at: Size, is_last: Bool) -> Ent
 
 // Returns where the next line that may begin a record is, or the size of the text.
 inline fn Parser.skip_to_line(edit self, text: [u8]) -> Size {
+  claim @point(result) == windows.next_line(text, (old @place).state())
+
   start = if @place.is_skipping_line { text.find_or_end('\n') } else { 0 }
   if start < text.size { @place.is_skipping_line = false }
 
   var lines = Lines(text[start..])
   lines.skip_breaks()
   @place.line_number += lines.breaks_passed
+  prove text[..start + lines.at] == text[..start] + lines.text[..lines.at]
+  prove grammar.line_count(text[..start]) == 0
   start + lines.at
 }
 
