@@ -1,9 +1,11 @@
 // Trims a whole run: reads it, and writes the results.
 import cores
 import io
+import system
+import ./outcomes { Outcome }
 import ./parts { Joiner, Plan }
 import ./stream { Fault, Results, Settings, Stream }
-import ./totals { Totals }
+import ./totals { Counts, Totals }
 import ./turns { Dealer, Turns }
 
 // Any other io.Error comes from the output.
@@ -25,14 +27,40 @@ pub fn trim(path: Path?, settings: Settings, plan: Plan) -> Totals {
 }
 
 fn trim_in_order(take input: io.Reader, settings: Settings) -> Totals {
+  claim never uses files except [files.read]
+  claim every contents: List<u8> {
+    if succeeds and is_unread(input) and io.holds(input.name, contents) {
+      io.printed() == settings.outcome(contents).output
+        and result.counts() == settings.outcome(contents).counts
+    }
+  }
+
+  spec (name, was_unread) = (input.name, is_unread(input))
+  spec var written = Outcome {}
   var trimming = Stream(settings), results = Results {}
   loop {
+    invariant input.name == name and (not was_unread or input.end == system.no_limit)
+    invariant io.printed() == written.output and written.counts == Counts {}
+    invariant every contents: List<u8> {
+      if was_unread and io.holds(name, contents) {
+        input.position() <= contents.size
+          and settings.outcome(contents)
+            == written.plus(trimming.outcome(contents[input.position()..]))
+      }
+    }
+
     available = input.fill(trimming.wanted) catch cause { fail ReadFailed { cause } }
     is_last = available < trimming.wanted
     input.skip(trimming.feed(input.buffered(), is_last, edit results))
     write(results)
+    spec written = written.plus(results.outcome())
+    proof stream.nothing_is_left(trimming)
     if is_last and not results.is_full() { return trimming.totals() }
   }
+}
+
+spec fn is_unread(input: io.Reader) -> Bool {
+  input.position() == 0 and input.end == system.no_limit
 }
 
 fn trim_in_parts(file: io.File, size: Size, settings: Settings, plan: Plan) -> Totals {
@@ -77,6 +105,8 @@ fn load(file: io.File, offset: Size, edit window: [u8]) {
 }
 
 fn write(results: Results) {
+  claim if succeeds { io.printed() == results.output.bytes() }
+
   io.with_stdout(add => add(results.output.bytes()))
   if not results.faults.is_empty() { io.print_error(results.faults.map(warning).join("\n")) }
 }

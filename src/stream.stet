@@ -1,17 +1,32 @@
 // Parses and trims consecutive windows of input, and collects what's to be written.
 import ./adapters { Adapter }
+import ./grammar { Found, State, Warning }
+import ./outcomes { Outcome, outcome_of }
 import ./outputs { Output }
 import ./parser { ByteLimit, Parser, Place }
 import ./quality { Quality }
 import ./records { Problem }
+import ./rules { Rules }
 import ./totals { Totals }
 import ./trimmer { Length, Trimmer }
+import ./windows { Window }
 
 pub data Settings {
   wanted: List<Adapter>,
   min_quality: Quality,
   min_length: Length,
   max_read_bytes: ByteLimit,
+}
+
+pub spec fn Settings.rules(self) -> Rules {
+  Rules { wanted: @wanted, min_quality: @min_quality, min_length: @min_length }
+}
+
+// The right answer for an input.
+pub spec fn Settings.outcome(self, input: [u8]) -> Outcome { @outcome_from(input, State {}) }
+
+spec fn Settings.outcome_from(self, input: [u8], state: State) -> Outcome {
+  outcome_of(grammar.parsed(input, state, @max_read_bytes), @rules())
 }
 
 // A warning takes many times the memory of the input that earns it, so a large window's faults are
@@ -23,18 +38,47 @@ pub data Results { output: Output = Output(), faults: List<Fault> = [] }
 
 pub fn Results.is_full(self) -> Bool { @faults.size >= max_faults }
 
+pub spec fn Results.outcome(self) -> Outcome {
+  Outcome {
+    output: @output.bytes(),
+    warnings: @faults.map(fault => Warning {
+      line_number: fault.line_number,
+      problem: fault.problem,
+    }),
+  }
+}
+
 // All that a stream has to show for its input, besides the results.
 pub data Progress { place: Place, totals: Totals }
 
+// What's still to be written, and the totals at the end, if `rest` is all of the input that's left.
+pub spec fn Progress.outcome(self, settings: Settings, rest: [u8]) -> Outcome {
+  Outcome { counts: @totals.counts() }.plus(settings.outcome_from(rest, @place.state()))
+}
+
 pub type Stream {
+  pub readonly settings: ProofOnly<Settings>,
   parser: Parser,
   trimmer: Trimmer,
   pub readonly wanted: Size = 1,  // how large the next window should be, unless the input ends
 }
-  claim @wanted <= @parser.max_read_bytes + 1
+  claim @trimmer.rules() == @settings.rules() and @parser.max_read_bytes == @settings.max_read_bytes
+  claim 1 <= @wanted <= @parser.max_read_bytes + 1
+  claim every method { @settings == old @settings }
+
+pub spec fn Stream.outcome(self, rest: [u8]) -> Outcome {
+  Progress { place: @parser.place, totals: @trimmer.totals }.outcome(@settings, rest)
+}
+
+pub spec fn Stream.is_new(self) -> Bool {
+  @parser.place == Place {} and @trimmer.totals == Totals()
+}
 
 pub fn Stream.new(settings: Settings) -> Stream {
+  claim result.is_new() and result.settings == settings
+
   Stream {
+    settings: proof_only(settings),
     parser: Parser(settings.max_read_bytes),
     trimmer: Trimmer(settings.wanted, settings.min_quality, settings.min_length),
   }
@@ -46,14 +90,34 @@ pub fn Stream.totals(self) -> Totals { @trimmer.totals }
 // window has to begin with the rest. `is_last` says that the input ends with this window, but
 // if the results are left full, the rest has to be fed even then.
 pub fn Stream.feed(edit self, window: [u8], is_last: Bool, edit results: Results) -> Size {
+  spec seen = Window { bytes: window, is_last, limit: old @settings.max_read_bytes }
   claim result <= window.size and results.faults.size <= max_faults
   claim if is_last and not results.is_full() { result == window.size }
+  claim results.is_full() or window.size - result < @wanted
+
+  // The results and the totals are just what's due for the bytes that it has finished with.
+  claim every input: List<u8> {
+    if seen.begins(input) {
+      (old self).outcome(input) == results.outcome().plus(@outcome(input[result..]))
+    }
+  }
 
   results.output.clear()
   results.faults.clear()
   var used: Size = 0
+  spec start = @parser.point(0)
+  spec var found = Found {}
   while not results.is_full() {
+    spec due = outcome_of(found, @settings.rules())
+
+    invariant @parser.max_read_bytes == seen.limit and @trimmer.rules() == @settings.rules()
+    invariant seen.leads(start, found, @parser.point(used)) and results.faults.size <= max_faults
+    invariant results.outcome().output == due.output and results.outcome().warnings == due.warnings
+    invariant @trimmer.totals.counts() == (old @trimmer.totals).counts().plus(due.counts)
+
     entry = @parser.next(window, edit used, is_last) else break
+    proof outcomes.adds_up(found, @parser.found(entry), @settings.rules())
+    spec found = found.plus(@parser.found(entry))
     match entry {
       :batch(text) => @trimmer.trim_batch(@parser.batch, text, edit results.output)
       :well_formed(name) => _ = @trimmer.trim(@parser.record.named(name), edit results.output)
@@ -64,13 +128,24 @@ pub fn Stream.feed(edit self, window: [u8], is_last: Bool, edit results: Results
     }
   }
 
+  prove every rest: Found {
+    outcome_of(found.plus(rest), @settings.rules())
+      == outcome_of(found, @settings.rules()).plus(outcome_of(rest, @settings.rules()))
+  } by {
+    outcomes.adds_up(found, rest, @settings.rules())
+  }
+
   // An unfinished read is scanned again from its start. Doubling keeps that work linear.
   unfinished = if results.is_full() { 0 } else { window.size - used }
   @wanted = min(2 * unfinished, @parser.max_read_bytes) + 1
   used
 }
 
-pub fn Stream.guess_start(edit self, text: [u8]) -> Size? { @parser.guess_start(text) }
+pub fn Stream.guess_start(edit self, text: [u8]) -> Size? {
+  claim @is_new() == (old self).is_new()
+
+  @parser.guess_start(text)
+}
 
 // Makes the stream as new, and returns how far it had come.
 pub fn Stream.restart(edit self) -> Progress {
@@ -89,4 +164,10 @@ pub fn Stream.skip(edit self, progress: Progress, edit results: Results) -> Bool
   @trimmer.add_totals(progress.totals)
   @wanted = 1
   true
+}
+
+pub proof fn nothing_is_left(trimming: Stream) {
+  claim trimming.outcome([]) == Outcome { counts: trimming.totals().counts() }
+
+  unfold grammar.parsed([], trimming.parser.place.state(), trimming.settings.max_read_bytes)
 }
