@@ -149,6 +149,9 @@ pub fn Stream.guess_start(edit self, text: [u8]) -> Size? {
 
 // Makes the stream as new, and returns how far it had come.
 pub fn Stream.restart(edit self) -> Progress {
+  claim @is_new()
+  claim every rest: List<u8> { result.outcome(@settings, rest) == (old self).outcome(rest) }
+
   @wanted = 1
   Progress { place: replace(edit @parser.place, Place {}), totals: @trimmer.take_totals() }
 }
@@ -156,10 +159,31 @@ pub fn Stream.restart(edit self) -> Progress {
 // Passes over input that a new stream was fed, and renumbers the lines in its results. Returns
 // false, and does nothing, if this one could have made something else of that input.
 pub fn Stream.skip(edit self, progress: Progress, edit results: Results) -> Bool {
+  claim result or identical(self, old self)
+  claim every input: List<u8> {
+    every rest: List<u8> {
+      if result
+          and @settings.outcome(input)
+            == (old results).outcome().plus(progress.outcome(@settings, rest)) {
+        (old self).outcome(input) == results.outcome().plus(@outcome(rest))
+      }
+    }
+  }
+
   lines_before = @parser.place.line_number - 1
   if @parser.place != (Place { line_number: lines_before + 1 }) { return false }
 
+  prove every text: List<u8> {
+    every state: State {
+      later = State { ..state, line_number: state.line_number + lines_before }
+      @settings.outcome_from(text, later) == @settings.outcome_from(text, state).later(lines_before)
+    }
+  } by {
+    outcomes.only_numbers_differ(text, state, lines_before, @settings.max_read_bytes)
+  }
+
   for edit fault in results.faults { fault.line_number += lines_before }
+  prove results.outcome() == (old results).outcome().later(lines_before)
   @parser.place = Place { ..progress.place, line_number: lines_before + progress.place.line_number }
   @trimmer.add_totals(progress.totals)
   @wanted = 1

@@ -15,3 +15,28 @@ proof fn reads_add_up(first: [Original], second: [Original], followed: Rules) {
 
   if not second.is_empty() { reads_add_up(first, second[..second.size - 1], followed) }
 }
+
+// The same, for a stretch that comes after this many lines.
+pub spec fn Outcome.later(self, lines: Int) -> Outcome {
+  Outcome { ..self, warnings: renumbered(@warnings, lines) }
+}
+
+spec fn renumbered(warnings: [Warning], lines: Int) -> [Warning] {
+  warnings.map(warning => Warning { ..warning, line_number: warning.line_number + lines })
+}
+
+pub proof fn only_numbers_differ(text: [u8], state: State, lines: Int, limit: Size) {
+  later = State { ..state, line_number: state.line_number + lines }
+  found = grammar.parsed(text, state, limit)
+
+  decreases 2 * text.size + Int(not state.is_skipping_line)
+
+  claim grammar.parsed(text, later, limit)
+    == Found { ..found, warnings: renumbered(found.warnings, lines) }
+
+  unfold grammar.parsed(text, state, limit)
+  unfold grammar.parsed(text, later, limit)
+  if text.is_empty() { return }
+  step = grammar.first_step(text, state, limit)
+  only_numbers_differ(text[step.size..], step.state, lines, limit)
+}
