@@ -1,4 +1,5 @@
 import random
+import tasks
 import ./samples
 
 const keep_all = Settings { wanted: [], min_quality: 0, min_length: 1, max_read_bytes: 1 << 24 }
@@ -77,4 +78,32 @@ test "a window that grew for a long read doesn't pile up the faults after it" {
   long = "@long\n{"A".repeat(20_000)}\n+\n{"I".repeat(20_000)}\n"
   input = "{long}{"@r\nA\n".repeat(2 * stream.max_faults + 1)}@last\nA\n+\nI\n"
   _ = bytes_read_again(input, keep_all, each(5000, 30_000), 100)
+}
+
+// Trims the input in parts, and keeps none of what's written.
+fn totals_of(input: [u8], settings: Settings, part_size: Size) -> Totals {
+  var trimming = Stream(settings), joiner = Joiner(settings, part_size), loaded = 0
+  var part = Part { core: 0, results: Results {} }
+  for offset in 0..input.size by part_size {
+    part.trim(edit trimming, input[offset..].first_items(part_size + 100), offset, part_size)
+    joiner.join(edit part, (at, edit window) => load(input, at, edit window, edit loaded), _ => {})
+  }
+
+  joiner.finish(input.size, (at, edit window) => load(input, at, edit window, edit loaded), _ => {})
+}
+
+test "memory depends on the limit for one read, and not on the input" {
+  set_time_limit(120s)
+  limit = 1 << 17
+  settings = Settings { ..keep_all, max_read_bytes: limit }
+  long = "@long\n{"A".repeat(60_000)}\n+\n{"I".repeat(60_000)}\n"
+  repeated =
+    each("@r\nA\n", "@r\nACGTACGT\n+\nIIIIIIII\n", long, "@huge\n{"A".repeat(16 * limit)}\n")
+  count = (16 * limit).ceil_div(repeated.size)
+  input = long + repeated.repeat(count)
+  counts = tasks.isolated(
+    limits: tasks.Limits { memory: 5 * limit },
+    () => totals_of(input, settings, 4096),
+  )
+  expect counts.reads == 1 + count
 }

@@ -50,3 +50,49 @@ pub spec fn Rules.counts(self, all: [Original]) -> Counts {
   last = all.last() else return Counts {}
   @counts(all[..all.size - 1]).plus(@counts_for(last))
 }
+
+// What's written of a read is one unbroken piece, with its own marks, and is long enough. The read
+// counts as kept just if it's written.
+pub proof fn only_pieces_are_written(followed: Rules, original: Original) {
+  output = followed.output_for(original)
+  counts = followed.counts_for(original)
+  (start, end) = (followed.start(original), followed.end(original))
+  claim 0 <= start <= end <= original.letters.size
+  claim output.is_empty()
+    or (output == reads.written(original, start, end) and end - start >= followed.min_length)
+  claim counts.kept == Int(not output.is_empty()) and counts.dropped == Int(output.is_empty())
+
+  unfold followed.output_for(original)
+  unfold followed.counts_for(original)
+}
+
+// No exact copy of an adapter reaches the scientists, or even begins in what they're given.
+pub proof fn no_adapter_is_left(followed: Rules, original: Original, adapter: Adapter, at: Int) {
+  require followed.wanted.has(adapter), appears_at(original.letters, adapter.sequence, at)
+  claim followed.end(original) <= at
+
+  prove every count in 0..adapter.sequence.size + 1 {
+    adapter.wrong_count(original.letters[at..], count) == 0
+  }
+
+  prove adapter.matches(original.letters[at..])
+}
+
+// Good letters aren't thrown away: a long enough stretch with reliable ends is all written, unless
+// an adapter matches in it or before it.
+pub proof fn good_letters_are_kept(followed: Rules, original: Original, first: Int, last: Int) {
+  require 0 <= first <= last < original.letters.size, last - first + 1 >= followed.min_length
+  require min(original.marks[first], original.marks[last]) - 33 >= followed.min_quality
+  require every at in 0..last + 1 {
+    not adapters.any_matches(followed.wanted, original.letters[at..])
+  }
+
+  claim followed.keeps(original)
+    and followed.start(original) <= first
+    and last < followed.end(original)
+
+  marks = original.marks[..followed.cut(original)]
+  prove marks[first] == original.marks[first] and marks[last] == original.marks[last]
+  unfold quality.reliable_start(marks, followed.min_quality)
+  unfold quality.reliable_end(marks, followed.min_quality)
+}

@@ -13,6 +13,8 @@ pub data ReadFailed { cause: io.Error }
 
 // Reads standard input if there's no path. Only a file can be read in parts.
 pub fn trim(path: Path?, settings: Settings, plan: Plan) -> Totals {
+  claim never uses Stdout except [write]
+
   opened = (if path is some(name) { some(io.open(name)) } else { io.open_stdin() }) catch cause {
     fail ReadFailed { cause }
   }
