@@ -94,15 +94,17 @@ fn totals_of(input: [u8], settings: Settings, part_size: Size) -> Totals {
 
 test "memory depends on the limit for one read, and not on the input" {
   set_time_limit(120s)
-  limit = 1 << 17
+  limit = 1 << 19
   settings = Settings { ..keep_all, max_read_bytes: limit }
-  long = "@long\n{"A".repeat(60_000)}\n+\n{"I".repeat(60_000)}\n"
+
+  // It takes just over half of the limit, so the window that grows for it has room for much more.
+  long = "@long\n{"A".repeat(135_000)}\n+\n{"I".repeat(135_000)}\n"
   repeated =
-    each("@r\nA\n", "@r\nACGTACGT\n+\nIIIIIIII\n", long, "@huge\n{"A".repeat(16 * limit)}\n")
-  count = (16 * limit).ceil_div(repeated.size)
+    each("@r\nA\n", "@r\nACGTACGT\n+\nIIIIIIII\n", long, "@huge\n{"A".repeat(8 * limit)}\n")
+  count = (8 * limit).ceil_div(repeated.size)
   input = long + repeated.repeat(count)
   counts = tasks.isolated(
-    limits: tasks.Limits { memory: 5 * limit },
+    limits: tasks.Limits { memory: 4 * limit },
     () => totals_of(input, settings, 4096),
   )
   expect counts.reads == 1 + count
