@@ -72,8 +72,6 @@ simd fn Batch.gather_alike(edit self, text: [u8], start: Size, max_read_bytes: S
   max_heading_bytes = max_read_bytes - @layout.size
   var at = start, count = @count, filled = @filled
   while filled + stride <= max_letters {
-    invariant @places[..count].sum(place => place.end - place.start)
-      == @letter_count + (count - @count) * size
     invariant at < text.size and text[at] == '@' and @holds(text[..at], count, max_read_bytes)
     invariant every index in 0..count { @places[index].end <= filled }
     invariant grammar.line_count(text[..at]) == @line_count + (count - @count) * @layout.line_count
@@ -92,6 +90,8 @@ simd fn Batch.gather_alike(edit self, text: [u8], start: Size, max_read_bytes: S
 
     @headings[count] = Piece { start: at, end: heading_end }
     @places[count] = Piece { start: filled, end: filled + size }
+
+    // The rest, up to `count`, only notes for the proof how this read was written.
     spec body = text[newline + 1..]
     spec wrapping = Wrapping {
       original: Original {
@@ -111,8 +111,6 @@ simd fn Batch.gather_alike(edit self, text: [u8], start: Size, max_read_bytes: S
       prove wrapping.is_well_formed()
       prove text[..end] == text[..at] + text[at..newline] + ['\n'] + body[..@layout.size]
       prove grammar.line_count(text[at..newline]) == 0
-      prove grammar.line_count(text[..end]) == grammar.line_count(text[..at]) + @layout.line_count
-      prove text[..end] == text[..at] + wrapping.text()
       wrappings.text_of_one_more(@run, wrapping)
     }
 
@@ -226,6 +224,7 @@ pub simd fn Batch.write(self, pieces: [Kept], text: [u8], edit room: [u8]) -> Si
 
   var at: Size = 0
   for done, piece in pieces {
+    // Whatever a piece's blocks spill beyond `at`, the next piece writes over.
     invariant at <= room.size and room[..at] == @written(pieces[..done], text)
 
     for block in 0..5 { room.prefetch(at + prefetch_distance + 64 * block) }
@@ -297,17 +296,11 @@ inline fn put_blocks<blocks>(from: [u8], start: Size, size: Size, edit to: [u8],
   source = from[start..start + 64 * blocks]
   edit target = to[at..at + 64 * blocks]
   for block in 0..blocks {
-    invariant every i in 0..64 * block { target[i] == source[i] }
-
     target[64 * block..64 * block + 64].copy_from(block_at(source, 64 * block))
   }
 
   var done = 64 * blocks
   while done < size {
-    invariant done >= 0 and at + done <= to.size and start + done <= from.size
-    invariant every i in 0..at { to[i] == (old to)[i] }
-    invariant every i in at..at + done { to[i] == from[start + i - at] }
-
     to[at + done..at + done + 64].copy_from(block_at(from, start + done))
     done += 64
   }

@@ -66,7 +66,6 @@ pub simd fn Layout.learn(edit self, text: [u8]) -> Bool {
   (@plus_line, @plus_mask) = if break_size == 2 { (0x0a0d2b, 0xffffff) } else { (0x0a2b, 0xffff) }
   @stretches.clear()
   for line in 0..lines {
-    invariant are_joined(@stretches)
     invariant reach(@stretches, @stretches.size)
       == if line < lines {
         Reach { from: line * line_size, to: line * width, lines: line }
@@ -95,7 +94,6 @@ inline fn add_line(edit stretches: List<Stretch>, size: Int, break_size: Int, fr
 
   var offset = 0
   while offset < size + break_size {
-    invariant offset >= 0 and are_joined(stretches)
     invariant reach(stretches, stretches.size) == Reach {
       from: from + min(offset, size + break_size),
       to: to + min(offset, size),
@@ -193,11 +191,6 @@ inline fn Stretch.check(self, letter: Block, mark: Block, edit faults: Block) {
   }
 
   for lane in 0..64 {
-    invariant every i in lane..64 { faults[i] == (old faults)[i] }
-    invariant every i in 0..lane {
-      if faults[i] == 0 { (old faults)[i] == 0 and @accepts(i, letter[i], mark[i]) }
-    }
-
     faults[lane] |= fault(
       letter[lane],
       mark[lane],

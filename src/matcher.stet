@@ -29,12 +29,7 @@ fn Pattern.new(adapter: Adapter) -> Pattern {
   claim result.is_for(adapter)
 
   var blocks = List.filled(adapter.sequence.size.ceil_div(64), [u8(0); 64])
-  for at, letter in adapter.sequence.bytes {
-    invariant blocks.size == adapter.sequence.size.ceil_div(64)
-    invariant every i in 0..at { blocks[i / 64][i % 64] == adapter.sequence[i].lower_ascii() }
-
-    blocks[at / 64][at % 64] = letter.lower_ascii()
-  }
+  for at, letter in adapter.sequence.bytes { blocks[at / 64][at % 64] = letter.lower_ascii() }
 
   Pattern { adapter, blocks }
 }
@@ -82,7 +77,6 @@ pub fn Matcher.earliest_matches(edit self, letters: [u8], reads: [Piece], edit c
 
   var next = Cursor { owner: if @patterns.is_empty() { reads.size } else { 0 }, at: 0 }
   while next.owner < reads.size {
-    invariant next.is_in(reads) and search.are_matches_or_ends(cuts)
     invariant every owner in 0..reads.size {
       every start in reads[owner].start..cuts[owner] {
         if next.is_past(reads, owner, start) { not search.matches(owner, start) }
@@ -123,16 +117,12 @@ simd fn Words.load(edit self, letters: [u8], reads: [Piece], edit next: Cursor) 
 
   var count: WordCount = 0, skipped = next.at
   for owner in next.owner..reads.size {
-    invariant next == old next and skipped == (if owner == next.owner { next.at } else { 0 })
-    invariant every word in 0..count { @is_loaded(word, letters, reads) }
     invariant @cover(count, reads, next, owner, skipped)
 
     piece = reads[owner]
     var at = piece.start + skipped
     skipped = 0
     loop {
-      invariant next == old next and piece.start <= at <= piece.end
-      invariant every word in 0..count { @is_loaded(word, letters, reads) }
       invariant @cover(count, reads, next, owner, at - piece.start)
 
       if count == round_words {
@@ -167,7 +157,6 @@ simd fn Words.sift(edit self, count: WordCount, wanted: [Sieve]) -> u64 {
 
   var planes = sieves.blank_planes(), with_candidates = u64(0)
   for row in 0..count.ceil_div(row_words) {
-    invariant sieves.has_blank_plane(planes)
     invariant every word in 0..row * row_words {
       has_admitted(@candidates[word], wanted, @word(word))
         and (@candidates[word] == 0 or has_bit(with_candidates, word))
@@ -211,7 +200,6 @@ inline fn sift_row(
         }
       }
     } by {
-      sieves.either_bit(found[lane], passed[lane], start)
       if sieve.admits(word_of(low, high, left, lane), start) {
         sieves.admitted_start_passes(
           sieve,
@@ -240,15 +228,7 @@ inline fn note_nonzero(edit bits: u64, first: Size, row: Row) {
   }
 
   var lanes = u64(0)
-  for lane in 0..row_words {
-    invariant every at in 0..lane { row[at] == 0 or has_bit(lanes, at) }
-
-    sieves.set_bit(edit lanes, lane, row[lane] != 0)
-  }
-
-  prove every at in 0..64 {
-    has_bit(bits | (lanes <<% first), at) == (has_bit(bits, at) or has_bit(lanes, at - first))
-  }
+  for lane in 0..row_words { sieves.set_bit(edit lanes, lane, row[lane] != 0) }
 
   bits |= lanes <<% first
 }
@@ -277,8 +257,6 @@ simd fn Words.confirm(
 
   var words = with_candidates
   while words != 0 {
-    invariant search.are_matches_or_ends(cuts)
-    invariant every i in 0..cuts.size { cuts[i] <= (old cuts)[i] }
     invariant every i in 0..64 {
       if has_bit(words, i) {
         has_bit(with_candidates, i)
@@ -343,9 +321,7 @@ inline fn any_matches(
   proved require are_patterns_for(patterns, wanted) and end <= letters.size
   claim result == matches_at(wanted, letters, start, end)
 
-  for done, pattern in patterns {
-    invariant every i in 0..done { not (start < end and wanted[i].matches(letters[start..end])) }
-
+  for pattern in patterns {
     if pattern.matches(letters, start, end) { return true }
   }
 
@@ -370,11 +346,7 @@ inline fn Pattern.matches(self, letters: [u8], start: Size, end: Size) -> Bool {
     differing = masks.bitmask_x64(lane => (block[lane] | 0x20) != wanted[lane])
     wrong = first_bits(differing, overlap - done)
     prove every lane in 0..64 { has_bit(wrong, lane) == @adapter.is_wrong(rest, done + lane) } by {
-      if done + lane < overlap {
-        prove wanted[lane] == @adapter.sequence[done + lane].lower_ascii()
-        prove block[lane] == rest[done + lane]
-        one_bit_lowers(block[lane], @adapter, done + lane)
-      }
+      if done + lane < overlap { one_bit_lowers(block[lane], @adapter, done + lane) }
     }
 
     proof counts_wrong_letters(wrong, @adapter, rest, done)

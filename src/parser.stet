@@ -139,8 +139,6 @@ inline fn Parser.skip_to_line(edit self, text: [u8]) -> Size {
   var lines = Lines(text[start..])
   lines.skip_breaks()
   @place.line_number += lines.breaks_passed
-  prove text[..start + lines.at] == text[..start] + lines.text[..lines.at]
-  prove grammar.line_count(text[..start]) == 0
   start + lines.at
 }
 

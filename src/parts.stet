@@ -126,12 +126,6 @@ fn Joiner.write_part<E>(edit self, span: Span, edit results: Results, write: fn(
   }
 
   if not @trimming.skip(span.progress, edit results) { return }
-  prove every file: List<u8> {
-    if span.gives(old results, file, @settings()) {
-      (old @trimming).outcome(file[span.start..])
-        == results.outcome().plus(@trimming.outcome(file[span.end..]))
-    }
-  }
 
   @position = span.end
   write_results(results, edit @written, write)

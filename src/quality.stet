@@ -42,15 +42,6 @@ pub spec fn reliable_end(marks: [u8], minimum: Int) -> Int {
   if marks.find_last_where(mark => is_reliable(mark, minimum)) is some(last) { last + 1 } else { 0 }
 }
 
-pub proof fn only_one_piece(piece: Piece, marks: [u8], minimum: Int) {
-  require is_reliable_piece(piece, marks, minimum)
-  claim piece.size() == reliable_end(marks, minimum) - reliable_start(marks, minimum)
-  claim piece.size() == 0 or piece.start == reliable_start(marks, minimum)
-
-  unfold reliable_start(marks, minimum)
-  unfold reliable_end(marks, minimum)
-}
-
 spec fn is_reliable(mark: u8, minimum: Int) -> Bool { mark - 33 >= minimum }
 
 test reliable_piece {

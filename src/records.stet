@@ -40,9 +40,6 @@ pub inline fn Lines.skip_breaks(edit self) {
   claim @text == old @text and @at == grammar.after_breaks(@text, old @at)
 
   while @at < @text.size and @text[@at] is '\n' | '\r' {
-    invariant @breaks_passed == grammar.line_count(@text[..@at])
-    invariant grammar.after_breaks(@text, @at) == grammar.after_breaks(@text, old @at)
-
     @breaks_passed += Int(@text[@at] == '\n')
     @at += 1
   }
@@ -53,7 +50,6 @@ inline fn Lines.take_line(edit self) -> [u8] {
   spec line = grammar.line(old @text, old @at)
   claim @text == old @text and result == line.bytes and @at == line.end
 
-  proof unfold grammar.line(@text, @at)
   start = @at
   var end = start + @text[start..].find_or_end('\n')
   @at = end
@@ -81,7 +77,6 @@ pub inline fn Unwrapped.scan(edit self, edit lines: Lines) -> Shape {
   }
 
   spec text = lines.text
-  proof unfold grammar.framing(text)
   @letters.clear()
   @marks.clear()
 
@@ -151,15 +146,11 @@ pub simd fn Unwrapped.bad_character(self) -> Problem? {
   }
 
   var bad_letters = u8(0), bad_marks = u8(0)
-  for at, byte in @letters {
-    invariant (bad_letters == 0) == grammar.are_letters(@letters[..at])
-
+  for byte in @letters {
     bad_letters |= if is_letter(byte) { 0 } else { 1 }
   }
 
-  for at, byte in @marks {
-    invariant (bad_marks == 0) == grammar.are_marks(@marks[..at])
-
+  for byte in @marks {
     bad_marks |= if byte is '!'..='~' { 0 } else { 1 }
   }
 

@@ -61,9 +61,6 @@ pub proof fn only_pieces_are_written(followed: Rules, original: Original) {
   claim output.is_empty()
     or (output == reads.written(original, start, end) and end - start >= followed.min_length)
   claim counts.kept == Int(not output.is_empty()) and counts.dropped == Int(output.is_empty())
-
-  unfold followed.output_for(original)
-  unfold followed.counts_for(original)
 }
 
 // No exact copy of an adapter reaches the scientists, or even begins in what they're given.
@@ -74,8 +71,6 @@ pub proof fn no_adapter_is_left(followed: Rules, original: Original, adapter: Ad
   prove every count in 0..adapter.sequence.size + 1 {
     adapter.wrong_count(original.letters[at..], count) == 0
   }
-
-  prove adapter.matches(original.letters[at..])
 }
 
 // Good letters aren't thrown away: a long enough stretch with reliable ends is all written, unless

@@ -56,7 +56,6 @@ pub inline fn fill_planes(low: Row, high: Row, left: Row, edit planes: Planes) -
   }
 
   for base in 0..4 {
-    invariant has_blank_plane(planes)
     invariant every b in 0..base {
       every l in 0..row_words {
         planes[b * row_words + l] == plane(low[l], high[l], missing[l], b)
@@ -99,8 +98,6 @@ pub fn Sieve.new(adapter: Adapter) -> Sieve {
   // If all of the prefix may be wrong, the probes stay blank, and no counter overflows.
   if adapter.mismatches < prefix_size {
     for offset, letter in adapter.sequence.bytes.first_items(prefix_size) {
-      invariant are_probes_for(sieve.probes, adapter)
-
       sieve.probes[offset] = base_of(letter) * row_words
     }
   }
@@ -119,8 +116,6 @@ pub fn Sieve.new(adapter: Adapter) -> Sieve {
     if adapter.mismatches < prefix_size {
       sieve.allowance(start) == adapter.allowance(most_overlap(adapter, start))
     }
-  } by {
-    four_digits(adapter.allowance(most_overlap(adapter, start)))
   }
 
   sieve

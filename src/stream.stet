@@ -192,6 +192,4 @@ pub fn Stream.skip(edit self, progress: Progress, edit results: Results) -> Bool
 
 pub proof fn nothing_is_left(trimming: Stream) {
   claim trimming.outcome([]) == Outcome { counts: trimming.totals().counts() }
-
-  unfold grammar.parsed([], trimming.parser.place.state(), trimming.settings.max_read_bytes)
 }

@@ -91,7 +91,6 @@ pub simd fn Trimmer.trim_batch(edit self, batch: Batch, text: [u8], edit output:
   spec followed = @rules()
   var kept: Size = 0, with_adapter: Size = 0, letters_out: Size = 0
   for index, place in places {
-    invariant kept <= index
     invariant batch.written(@pieces[..kept], text) == followed.output(batch.originals(text, index))
     invariant followed.counts(batch.originals(text, index)) == Counts {
       reads: index,
@@ -146,13 +145,6 @@ proof fn piece_follows_rules(followed: Rules, batch: Batch, text: [u8], cut: Int
     letters_in: place.end - place.start,
     letters_out: if is_kept { piece.size } else { 0 },
   }
-
-  marks = original.marks[..followed.cut(original)]
-  start = piece.start - place.start
-  prove marks == batch.marks[64 + place.start..64 + cut]
-  quality.only_one_piece(Piece { start, end: start + piece.size }, marks, followed.min_quality)
-  unfold followed.output_for(original)
-  unfold followed.counts_for(original)
 }
 
 // Usually the first letter is reliable, and so is one of the last 64 before the cut. The positions
@@ -198,6 +190,5 @@ fn piece_to_keep(marks: [u8], cut: Size, min_quality: Quality, min_length: Lengt
   }
 
   piece = quality.reliable_piece(marks[..cut], min_quality)
-  proof quality.only_one_piece(piece, marks[..cut], min_quality)
   if piece.size() >= min_length { piece } else { none }
 }

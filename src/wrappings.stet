@@ -56,9 +56,7 @@ pub proof fn reads_come_back(run: [Wrapping], line_number: Int, limit: Size) {
   claim grammar.parsed(text_of(run), State { line_number }, limit)
     == Found { reads: run.map(wrapping => wrapping.original), warnings: [] }
 
-  unfold grammar.parsed(text_of(run), State { line_number }, limit)
   if run.is_empty() { return }
   read_comes_back(run[0], text_of(run), State { line_number }, limit)
   reads_come_back(run[1..], line_number + grammar.line_count(run[0].text()), limit)
-  prove text_of(run)[run[0].text().size..] == text_of(run[1..])
 }

@@ -126,7 +126,6 @@ proof fn some_sieve_admits(search: Search, all: [Sieve], words: Words, word: Int
   start = words.start(word, search.reads)
   end = search.reads[words.owner[word]].end
   rest = search.letters[start..end]
-  prove rest[bit..] == search.letters[start + bit..end]
   prove every i, adapter in search.wanted {
     if adapter.matches(rest[bit..]) { all[i].admits(words.word(word), bit) }
   } by {
@@ -144,11 +143,6 @@ proof fn first_match_is_earliest(search: Search, owner: Int, cut: Int) {
   require every start in piece.start..cut { not search.matches(owner, start) }
 
   claim cut == piece.start + adapters.earliest_match(search.wanted, letters)
-
-  earliest = adapters.earliest_match(search.wanted, letters)
-  prove letters[earliest..] == search.letters[piece.start + earliest..piece.end]
-  prove letters[cut - piece.start..] == search.letters[cut..piece.end]
-  prove earliest == letters.size or search.matches(owner, piece.start + earliest)
 }
 
 proof fn one_bit_lowers(byte: u8, adapter: Adapter, at: Int) {
@@ -156,9 +150,6 @@ proof fn one_bit_lowers(byte: u8, adapter: Adapter, at: Int) {
 
   letter = adapter.sequence[at].lower_ascii()
   claim ((byte | 0x20) == letter) == (byte.lower_ascii() == letter)
-
-  prove "ACGTacgt".bytes.has(adapter.sequence[at])
-  prove 'a' <= letter <= 'z'
 }
 
 proof fn counts_wrong_letters(wrong: u64, adapter: Adapter, rest: [u8], done: Int) {
@@ -182,8 +173,4 @@ spec fn ones(word: u64, count: Int) -> Int {
   if count <= 0 { 0 } else { ones(word, count - 1) + Int(has_bit(word, count - 1)) }
 }
 
-proof fn counts_ones(word: u64) {
-  claim word.count_ones() == ones(word, 64)
-
-  unfold ones(word, 64) 65
-}
+proof fn counts_ones(word: u64) { claim word.count_ones() == ones(word, 64) }

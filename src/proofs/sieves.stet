@@ -145,17 +145,9 @@ pub proof fn match_is_admitted(sieve: Sieve, adapter: Adapter, word: Word, rest:
   require adapter.matches(rest[start..])
   claim sieve.admits(word, start)
 
-  unfold sieve.is_for(adapter)
-  unfold sieve.admits(word, start)
   overlap = min(adapter.sequence.size, rest.size - start)
   from_end = start + 64 - min(rest.size, 64)
   counts_too_few(sieve, adapter, word, rest, start, prefix_size)
-  adapters.wrong_count_grows(
-    adapter,
-    rest[start..],
-    min(overlap, prefix_size),
-    max(overlap, prefix_size),
-  )
   within_allowance(
     adapter,
     adapter.wrong_count(rest[start..], overlap),
@@ -186,15 +178,6 @@ proof fn counts_too_few(
 
   if letters == 0 { return }
   counts_too_few(sieve, adapter, word, rest, start, letters - 1)
-  if start + letters <= rest.size and letters <= adapter.sequence.size {
-    case_keeps_base(rest[start + letters - 1], adapter.sequence[letters - 1])
-  }
-}
-
-proof fn case_keeps_base(a: u8, b: u8) {
-  claim if a.lower_ascii() == b.lower_ascii() {
-    base_of(b) == Int(a & 2 != 0) + 2 * Int(a & 4 != 0)
-  }
 }
 
 pub proof fn admitted_start_passes(
@@ -208,7 +191,6 @@ pub proof fn admitted_start_passes(
   require holds_word(planes, ends, lane, word), sieve.admits(word, start)
   claim sieve.passes(planes, ends, lane, start)
 
-  unfold sieve.admits(word, start)
   planes_count_too_few(sieve, planes, ends, lane, word, start, prefix_size)
 }
 
@@ -229,12 +211,6 @@ proof fn planes_count_too_few(
 
   if letters == 0 { return }
   planes_count_too_few(sieve, planes, ends, lane, word, start, letters - 1)
-  base = Int(sieve.probes[letters - 1]) / row_words
-  shifted_bit(planes[base * row_words + lane], letters - 1, start)
-}
-
-proof fn shifted_bit(word: u64, shift: Lane64, at: Lane64) {
-  claim has_bit(word >> shift, at) == has_bit(word, at + shift)
 }
 
 proof fn groups_count_too_few(
@@ -265,11 +241,6 @@ proof fn groups_count_too_few(
   )
 }
 
-pub proof fn either_bit(a: u64, b: u64, at: Lane64) {
+proof fn either_bit(a: u64, b: u64, at: Lane64) {
   claim has_bit(a | b, at) == (has_bit(a, at) or has_bit(b, at))
-}
-
-proof fn four_digits(n: Int) {
-  require 0 <= n < 16
-  claim n == ((n >> 0) & 1) + 2 * ((n >> 1) & 1) + 4 * ((n >> 2) & 1) + 8 * ((n >> 3) & 1)
 }

@@ -1,7 +1,7 @@
 // A lemma for each way that the parser moves on: over line breaks, a record, or a batch.
 part of windows
 
-pub proof fn leads_on(
+proof fn leads_on(
   window: Window,
   from: Point,
   first: Found,
@@ -54,38 +54,6 @@ proof fn leads_over_bytes(window: Window, from: Point, size: Int) {
 
   if size == 0 { return }
   leads_over_bytes(window, from, size - 1)
-  last = Point { at: to.at - 1, state: skipped(text, from.state, size - 1) }
-  prove line_count(text[..size]) == line_count(text[..size - 1]) + Int(text[size - 1] == '\n')
-  prove every input: List<u8> {
-    if window.begins(input) {
-      grammar.first_step(input[last.at..], last.state, window.limit)
-        == grammar.Step { size: 1, state: to.state }
-    }
-  }
-
-  leads_over_step(window, last, grammar.Step { size: 1, state: to.state })
-}
-
-proof fn leads_over_step(window: Window, from: Point, step: grammar.Step) {
-  require 0 <= from.at < window.bytes.size, 0 <= step.size <= window.bytes.size - from.at
-  require every input: List<u8> {
-    if window.begins(input) {
-      grammar.first_step(input[from.at..], from.state, window.limit) == step
-    }
-  }
-
-  to = Point { at: from.at + step.size, state: step.state }
-  claim window.leads(from, step.found, to)
-
-  prove every input: List<u8> {
-    if window.begins(input) {
-      parsed_from(input, from, window.limit)
-        == step.found.plus(parsed_from(input, to, window.limit))
-    }
-  } by {
-    unfold parsed(input[from.at..], from.state, window.limit)
-    prove input[from.at..][step.size..] == input[to.at..]
-  }
 }
 
 pub proof fn leads_over_record(window: Window, from: Point) {
@@ -106,11 +74,8 @@ pub proof fn leads_over_record(window: Window, from: Point) {
     }
   } by {
     all = input[from.at..].first_items(window.limit + 1)
-    prove seen.is_prefix_of(all) and input[from.at..][..record.end] == seen[..record.end]
     if record.end < seen.size { same_framing(seen, all) } else { prove seen == all }
   }
-
-  leads_over_step(window, from, step)
 }
 
 pub proof fn leads_over_run(window: Window, at: Int, line_number: Int, run: [Wrapping]) {
@@ -138,8 +103,6 @@ pub proof fn leads_over_run(window: Window, at: Int, line_number: Int, run: [Wra
   }
 
   middle = Point { at: at + first.size, state: step.state }
-  prove window.bytes[at..middle.at] == first
-    and window.bytes[middle.at..end] == wrappings.text_of(run[1..])
   prove window.bytes[middle.at] == '@'
   prove every input: List<u8> {
     if window.begins(input) {
@@ -149,7 +112,6 @@ pub proof fn leads_over_run(window: Window, at: Int, line_number: Int, run: [Wra
     wrappings.read_comes_back(run[0], input[at..], from.state, window.limit)
   }
 
-  leads_over_step(window, from, step)
   leads_over_run(window, middle.at, step.state.line_number, run[1..])
   rest = Found { reads: run[1..].map(wrapping => wrapping.original) }
   leads_on(window, from, step.found, middle, rest, to)
@@ -160,14 +122,10 @@ proof fn same_framing(text: [u8], longer: [u8]) {
   require text.is_prefix_of(longer), grammar.framing(text).end < text.size
   claim grammar.framing(longer) == grammar.framing(text)
 
-  unfold grammar.framing(text)
-  unfold grammar.framing(longer)
   heading = grammar.line(text, 0)
   letters = grammar.letter_lines(text, heading.end)
   same_line(text, longer, 0)
-  same_line(text, longer, heading.end)
   same_letters(text, longer, heading.end)
-  same_line(text, longer, letters.end)
   same_marks(text, longer, grammar.line(text, letters.end).end, letters.bytes.size)
 }
 
@@ -178,12 +136,6 @@ proof fn same_line(text: [u8], longer: [u8], at: Int) {
   }
 
   if grammar.line(text, at).end == text.size { return }
-  unfold grammar.line(text, at)
-  unfold grammar.line(longer, at)
-  end = grammar.line_end(text, at)
-  prove grammar.line_end(longer, at) == end
-  prove grammar.after_breaks(longer, end) == grammar.after_breaks(text, end)
-  prove grammar.before_returns(longer, at, end) == grammar.before_returns(text, at, end)
 }
 
 proof fn same_letters(text: [u8], longer: [u8], at: Int) {
@@ -198,7 +150,6 @@ proof fn same_letters(text: [u8], longer: [u8], at: Int) {
   }
 
   if at == text.size { return }
-  same_line(text, longer, at)
   same_letters(text, longer, grammar.line(text, at).end)
 }
 
@@ -213,6 +164,5 @@ proof fn same_marks(text: [u8], longer: [u8], at: Int, needed: Int) {
 
   if at == text.size { return }
   first = grammar.line(text, at)
-  same_line(text, longer, at)
   same_marks(text, longer, first.end, needed - first.bytes.size)
 }

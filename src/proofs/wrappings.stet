@@ -70,13 +70,6 @@ proof fn line_is(text: [u8], start: Int, end: Int, next: Int) {
   require is_name(text[start..end]), ends_line(text[end..next])
   claim grammar.line(text, start)
     == Taken { bytes: text[start..end], end: grammar.after_breaks(text, next) }
-
-  unfold grammar.line(text, start)
-  prove every at in start..end { text[at] != '\n' }
-  prove every at in end..next { is_break(text[at]) }
-  newline = grammar.line_end(text, start)
-  prove text[next - 1] == '\n' and end <= newline < next
-  prove grammar.before_returns(text, start, newline) == end
 }
 
 proof fn skips_breaks(text: [u8], start: Int, end: Int) {
@@ -85,10 +78,6 @@ proof fn skips_breaks(text: [u8], start: Int, end: Int) {
   next = grammar.after_breaks(text, start)
   claim are_lines(text, next, end)
     and without_breaks(text[start..end]) == without_breaks(text[next..end])
-
-  prove next <= end
-  prove text[start..end] == text[start..next] + text[next..end]
-  prove without_breaks(text[start..next]).is_empty()
 }
 
 proof fn takes_line(text: [u8], start: Int, end: Int) {
@@ -99,17 +88,10 @@ proof fn takes_line(text: [u8], start: Int, end: Int) {
   claim are_lines(text, first.end, end)
     and without_breaks(text[start..end]) == first.bytes + without_breaks(text[first.end..end])
 
-  unfold grammar.line(text, start)
   newline = grammar.line_end(text, start)
   last = grammar.before_returns(text, start, newline)
-  prove newline < end
-  prove every at in start..last { not is_break(text[at]) } by {
-    prove at + 1 == last or text[at + 1] != '\n'
-  }
 
-  prove grammar.after_breaks(text, last) == first.end
   skips_breaks(text, last, end)
-  prove text[start..end] == text[start..last] + text[last..end]
   prove without_breaks(text[start..last]) == text[start..last]
 }
 
