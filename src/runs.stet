@@ -29,22 +29,23 @@ pub fn trim(path: Path?, settings: Settings, plan: Plan) -> Totals {
 }
 
 fn trim_in_order(take input: io.Reader, settings: Settings) -> Totals {
+  proved require input.position() == 0 and input.end == system.no_limit
   claim never uses files except [files.read]
   claim every contents: List<u8> {
-    if succeeds and is_unread(input) and io.holds(input.name, contents) {
+    if succeeds and io.holds(input.name, contents) {
       io.printed() == settings.outcome(contents).output
         and result.counts() == settings.outcome(contents).counts
     }
   }
 
-  spec (name, was_unread) = (input.name, is_unread(input))
+  spec name = input.name
   spec var written = Outcome {}
   var trimming = Stream(settings), results = Results {}
   loop {
-    invariant input.name == name and (not was_unread or input.end == system.no_limit)
+    invariant input.name == name and input.end == system.no_limit
     invariant io.printed() == written.output and written.counts == Counts {}
     invariant every contents: List<u8> {
-      if was_unread and io.holds(name, contents) {
+      if io.holds(name, contents) {
         input.position() <= contents.size
           and settings.outcome(contents)
             == written.plus(trimming.outcome(contents[input.position()..]))
@@ -59,10 +60,6 @@ fn trim_in_order(take input: io.Reader, settings: Settings) -> Totals {
     proof stream.nothing_is_left(trimming)
     if is_last and not results.is_full() { return trimming.totals() }
   }
-}
-
-spec fn is_unread(input: io.Reader) -> Bool {
-  input.position() == 0 and input.end == system.no_limit
 }
 
 fn trim_in_parts(file: io.File, size: Size, settings: Settings, plan: Plan) -> Totals {
