@@ -56,24 +56,30 @@ These times are for 16 million reads of 150 letters (5.7 GB, from bench/make_run
 | Wrapped, on one core, to /dev/null | 1.4 s | 2.9 MB |
 | Wrapped, to a pipe or a file, which then sets the pace | 1.3 to 2.7 s | |
 
-Reads at and over the default limit took about 60 MB.
+Reads at and over the default limit took up to 60 MB, and up to 72 MB when mixed with millions of malformed ones (bench/memory.sh).
 
 ## What's proved
-- Kept, dropped and malformed reads add up to the total. Each read that the trimmer is given counts once.
-- Given the adapter cut, the piece that's chosen runs from the first reliable letter before the cut to the last one.
-- The parser never holds back more input than `--max-read-bytes`, and holds back none at the end.
+Two files define the right answer for any input: src/grammar.stet says which reads it holds, damaged or not, and src/rules.stet says what becomes of each. The code is proved to give that answer, in batches or one read at a time:
+- Each read of the input is taken once and in order, with its own name, letters and marks, however the input arrives. Each malformed one gets the right line number and reason.
+- A read is cut at the earliest match of any adapter, and its unreliable ends are cut off what's left. No exact copy of an adapter is written.
+- What's written of a read is either nothing, or its name and one unbroken piece of at least the minimum length. The letters and the marks come from the same positions, so there are as many of each.
+- A read counts as kept just if it's written, and isn't dropped if its piece is long enough. All seven totals are right, and kept, dropped and malformed reads add up to the total.
+- Well-formed reads come back unchanged however they're wrapped, and whatever their marks look like. This covers reads within `--max-read-bytes` whose lines all end in LF or CR LF.
 
-The rest is proved only for reads that are taken one at a time, and so not for most of an ordinary run:
-- The trimmer writes either nothing, or the read's name and one unbroken piece of it that's at least the minimum length. The letters and the marks come from the same positions, so there are as many of each.
-- A read counts as kept only if it was written, and isn't dropped if its piece is long enough.
+How far the proofs go depends on how the input is read:
+- **In order** (a pipe, or a file of up to 256 KB), they run from the input to the bytes on standard output and the final counts.
+- **In parts,** each part is proved right for its stretch of the file. The joiner is proved to pass on the same answer as reading in order, wherever the parts begin and in whatever order it gets them. The code around those two, which reads the file, runs the cores and prints what the joiner passes on, is only tested.
 
-These are about calls that return. Indexes and sums that aren't proved safe are checked at run time.
+Of memory, it's proved that the parser never waits for more than `--max-read-bytes` and one byte, that the joiner's window is no larger than that or one part, and that no set of results has more than 4,096 warnings.
+
+All of this is about runs that finish, with no failure to read or write, on input that doesn't change meanwhile. Indexes and sums that aren't proved safe are checked at run time.
 
 ## What's only tested
-- That a batch is written and counted just as its reads would be one at a time.
-- That the cut is at the earliest match. The fast search is compared with a plain one, on every small case and on generated near misses.
-- That the parser finds the right reads, through any wrapping and after damage, in batches or not.
-- That a file's parts join to what reading it in order gives, wherever they begin and whichever core finishes first.
-- The command that joins all this, against a plain version (src/plain.tests) on generated runs with damage, and on a million reads and the largest read.
+- How options become settings, the printing of warnings and totals, and the exit codes.
+- That a run finishes, and doesn't panic.
+- That a file gives the same on any number of cores as a pipe does.
+- That the buffers for trimming in parts fit in four times a limit of 512 KB, on inputs of twice that size.
+- That ordinary reads take the fast paths: batches are gathered, the sieve rules out most starts, and each part is used in its turn.
+- The whole command, against a plain version (src/plain.tests) on generated runs with damage, and on a million reads and the largest read.
 
-Speed and memory were measured by hand.
+Speed, and the memory of the built program, were measured by hand.
