@@ -43,7 +43,7 @@ A malformed read is left out, and reported with its line number. Reading goes on
 3. The read is kept if it's still long enough.
 
 ## Speed
-- A file is trimmed on all cores, 256 KB at a time, and written in order (src/parts.stet). Set `STET_CORES` to use fewer. Input from a pipe is trimmed on one.
+- A file is trimmed on all cores, 256 KB at a time, and written in order (src/parts.stet). Set `STET_CORES` to use fewer. Input from a pipe is trimmed on one, and so is the rest of a part after 4,096 malformed reads.
 - Evenly wrapped reads of up to 4,096 letters are checked, searched and written in batches (src/batches.stet). Any others are taken one at a time.
 - The search is bit-parallel. It sieves hundreds of positions at once by an adapter's first 16 letters (src/sieves.stet), and compares the few that pass with the whole adapter. More pass as `-k` nears 16, and from there on all do, which takes about ten times as long.
 
@@ -78,7 +78,7 @@ All of this is about runs that finish, with no failure to read or write, on inpu
 - How options become settings, the printing of warnings and totals, and the exit codes.
 - That a run finishes, and doesn't panic.
 - That a file gives the same on any number of cores as a pipe does.
-- That the buffers for trimming in parts fit in four times a limit of 512 KB, on inputs of twice that size.
+- That memory as a whole doesn't grow with the input. With a limit of 512 KB for a read, hostile inputs of 4 MB are trimmed in parts within 2 MB, on one core and without printing.
 - That ordinary reads take the fast paths: batches are gathered, the sieve rules out most starts, and each part is used in its turn.
 - The whole command, against a plain version (src/plain.tests) on generated runs with damage, and on a million reads and the largest read.
 
