@@ -1,4 +1,5 @@
 import system { FakeDisk }
+import ./plain
 
 fn disk_with_run() -> FakeDisk {
   var disk = FakeDisk.new()
@@ -21,4 +22,55 @@ test "a file that has become shorter, or can't be read, is the input's failure" 
 
   Disk.read_at.answer_next(:failed(:denied))
   expect load(file, 0, edit window) fails ReadFailed { cause: io.Error { reason: :denied, .. } }
+}
+
+type Change = overwrite(at: u16, mark: Mark) | add_read | resize(size: u16)
+type Mark = u8 where '!' <= it <= '~'
+
+// Stands in for another program, which changes the file once there have been some writes.
+locked type Meddler { file: io.File, change: Change, writes_before: Int, printed: List<u8> = [] }
+
+Meddler is Stdout {
+  fn write(edit self, data: [u8]) {
+    @printed.extend(data)
+    if @writes_before == 0 {
+      make(@change, @file) catch e { panic("the fake disk works: {e}") }
+    }
+
+    @writes_before -= 1
+  }
+
+  fn flush(self) -> Stdout.flush { :done }
+
+  fn write_unbuffered(edit self, data: [u8], _more_ms: Int) -> Stdout.write_unbuffered {
+    @write(data)
+    :done
+  }
+}
+
+fn make(change: Change, file: io.File) {
+  match change {
+    :overwrite(at, mark) => file.write_at(Int(at) % file.size(), [mark])
+    :add_read => file.add("@more\nT\n+\nI\n")
+    :resize(size) => file.resize(size)
+  }
+}
+
+test "a run that succeeds is right for the file as it then is" (
+  change: Change,
+  moment: u8,
+  is_in_parts: Bool,
+) with Stdout = Meddler { file: io.open_to_write("long"), change, writes_before: moment % 8 } {
+  settings = Settings { wanted: [], min_quality: 0, min_length: 1, max_read_bytes: 1000 }
+  plan = Plan { core_count: 1, part_size: if is_in_parts { 2000 } else { 1 << 20 }, overlap: 400 }
+  before = "@r\n{"C".repeat(60)}\n+\n{"I".repeat(60)}\n".repeat(100)
+  io.open_to_write("long").add(before)
+  Fs.time += 1_000_000_000
+  counts = trim("long", settings, plan) catch ReadFailed(_) {
+    expect Stdout.writes_before < 0
+    return
+  }
+
+  (stdout, stderr) = plain.run(io.read("long"), settings)
+  expect Stdout.printed == stdout.bytes and stderr.ends_with("{counts.report()}\n")
 }
