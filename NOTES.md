@@ -18,6 +18,7 @@
 5. Well-formed reads give the same result however they're wrapped, even if their marks look like the start of a read.
 6. Memory depends on the limit for one read and the number of cores, and never on the size of the input.
 7. The output, the warnings and the totals are the same on any number of cores, and from a file or a pipe.
+8. A run doesn't succeed if its file changed while it was read.
 
 ## Other rules
 - A read whose only fault is a bad letter is skipped by its length. After any other fault, each line after its first is tried as the start of a read.
@@ -27,4 +28,5 @@
 - Names, and the case of letters, are written as they came. A CR at either end of a line is ignored.
 - Adapters are looked for only as they're given, and not as their reverse complements. A whole adapter matches even if it's shorter than `--min-overlap`.
 - `with_adapter` and `letters_in` cover kept and dropped reads, but not malformed ones.
+- A file has changed if its size or its modification time has, even by `touch`. Renaming or removing it is harmless. Standard input isn't checked if it's a pipe, was partly read already, or is open for writing too.
 - After a failure to read or write, no totals are printed, and the output is incomplete.

@@ -24,7 +24,7 @@ Cuts leftover adapters and unreliable ends off DNA reads. It streams a file or s
 | `-m`, `--min-length` | 20 | A read that's left with fewer letters is dropped |
 | `--max-read-bytes` | 16777216 | A read that takes more input than this is malformed |
 
-It exits with 0 if all went well, 1 if it finished but met malformed reads, 2 for a wrong option or unreadable input, and 3 if it couldn't write its output.
+It exits with 0 if all went well, 1 if it finished but met malformed reads, 2 for a wrong option, unreadable input or a file that changed while it was read, and 3 if it couldn't write its output.
 
 ## The format
 Each read has four parts:
@@ -77,6 +77,7 @@ All of this is about runs that finish, with no failure to read or write, on inpu
 ## What's only tested
 - How options become settings, the printing of warnings and totals, and the exit codes.
 - That a run finishes, and doesn't panic.
+- That a run fails if its file changes meanwhile.
 - That a file gives the same on any number of cores as a pipe does.
 - That memory as a whole doesn't grow with the input. With a limit of 512 KB for a read, hostile inputs of 4 MB are trimmed in parts within 2 MB, on one core and without printing.
 - That ordinary reads take the fast paths: batches are gathered, the sieve rules out most starts, and each part is used in its turn.

@@ -20,12 +20,22 @@ pub fn trim(path: Path?, settings: Settings, plan: Plan) -> Totals {
   }
 
   file = take opened else return trim_in_order(io.stdin(), settings)
-  stat = file.stat() catch cause { fail ReadFailed { cause } }
-  if stat.kind is :file and stat.size > plan.part_size {
-    trim_in_parts(file, stat.size, settings, plan)
+  before = file.stat() catch cause { fail ReadFailed { cause } }
+  if before.kind is not :file { return trim_in_order(file.into_reader(), settings) }
+
+  counts = if before.size > plan.part_size {
+    trim_in_parts(file, before.size, settings, plan)
   } else {
-    trim_in_order(file.into_reader(), settings)
+    trim_in_order(file.reader(), settings)
   }
+
+  // This is File.fail_if_changed, whose failures couldn't be told from the output's.
+  now = file.stat() catch cause { fail ReadFailed { cause } }
+  if now.size != before.size or now.modified != before.modified {
+    fail ReadFailed { cause: file.error(:changed) }
+  }
+
+  counts
 }
 
 fn trim_in_order(take input: io.Reader, settings: Settings) -> Totals {
