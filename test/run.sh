@@ -31,6 +31,10 @@ expect_text err 'line 7: malformed read'
 if [ -e /dev/full ]; then
   expect_exit 3 sh -c '"$PROGRAM" -m 5 in > /dev/full'
   expect_text err "can't write the output"
+
+  # The totals and the warnings are output too.
+  expect_exit 3 sh -c '"$PROGRAM" -m 5 in 2> /dev/full'
+  expect_exit 3 sh -c '"$PROGRAM" -m 5 truncated 2> /dev/full'
 fi
 
 expect_exit 2 "$PROGRAM" missing
