@@ -50,6 +50,11 @@ fn main() -> u8 {
 }
 
 fn run(plan: Plan) -> u8 {
+  // A run doesn't count as finished if its totals were lost.
+  claim if result <= 1 {
+    after runs.trim returned _ { Stderr.write returned :done }
+  }
+
   options = cli.read<Options>("readtrim") catch e { return cli.report(e) }
   counts = runs.trim(options.file?.path(), options.settings(), plan) catch e {
     return match e {

@@ -1,4 +1,4 @@
-import system { FakeDisk }
+import system { FakeDisk, FakeStdout }
 import ./plain
 
 fn disk_with_run() -> FakeDisk {
@@ -73,4 +73,18 @@ test "a run that succeeds is right for the file as it then is" (
 
   (stdout, stderr) = plain.run(io.read("long"), settings)
   expect Stdout.printed == stdout.bytes and stderr.ends_with("{counts.report()}\n")
+}
+
+// Nothing provides Stderr here, so any of its writes may fail.
+test "a run fails just if one of its warnings was lost" (is_in_parts: Bool)
+    with Stdout = FakeStdout {} {
+  settings = Settings { wanted: [], min_quality: 0, min_length: 1, max_read_bytes: 1000 }
+  plan = Plan { core_count: 1, part_size: if is_in_parts { 2000 } else { 1 << 20 }, overlap: 400 }
+  io.save("damaged", "@r\n{"C".repeat(500)}\n@empty\n+\n".repeat(10))
+  _ = trim("damaged", settings, plan) catch io.Error(_) {
+    expect Stderr.write returned :failed(_)
+    return
+  }
+
+  expect Stderr.write called and Stderr.write never returned :failed(_)
 }
