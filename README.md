@@ -24,7 +24,7 @@ Cuts leftover adapters and unreliable ends off DNA reads. It streams a file or s
 | `-m`, `--min-length` | 20 | A read that's left with fewer letters is dropped |
 | `--max-read-bytes` | 16777216 | A read that takes more input than this is malformed |
 
-It exits with 0 if all went well, 1 if it finished but met malformed reads, 2 for a wrong option, unreadable input or a file that changed while it was read, and 3 if it couldn't write its output.
+It exits with 0 if all went well, 1 if it finished but met malformed reads, 2 for a wrong option, unreadable input or a file that changed while it was read, and 3 if it couldn't write its reads, warnings or totals.
 
 ## The format
 Each read has four parts:

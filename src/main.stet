@@ -56,13 +56,14 @@ fn run(plan: Plan) -> u8 {
   }
 
   options = cli.read<Options>("readtrim") catch e { return cli.report(e) }
-  counts = runs.trim(options.file?.path(), options.settings(), plan) catch e {
-    return match e {
+  {
+    counts = runs.trim(options.file?.path(), options.settings(), plan)
+    runs.write_stderr(counts.report())
+    if counts.malformed > 0 { 1 } else { 0 }
+  } catch e {
+    match e {
       ReadFailed(failure) => io.report(2, "readtrim: {failure.cause}")
       io.Error(cause) => io.report(3, "readtrim: can't write the output: {cause}")
     }
   }
-
-  io.print_error(counts.report())
-  if counts.malformed > 0 { 1 } else { 0 }
 }

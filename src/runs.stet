@@ -117,7 +117,14 @@ fn write(results: Results) {
   claim if succeeds { io.printed() == results.output.bytes() }
 
   io.with_stdout(add => add(results.output.bytes()))
-  if not results.faults.is_empty() { io.print_error(results.faults.map(warning).join("\n")) }
+  if not results.faults.is_empty() { write_stderr(results.faults.map(warning).join("\n")) }
+}
+
+// Adds a line break. Unlike io.print_error, it doesn't ignore a write that fails.
+pub fn write_stderr(text: Str) {
+  if Stderr.write("{text}\n") is :failed(reason) {
+    fail io.Error { path: "standard error", reason }
+  }
 }
 
 fn warning(fault: Fault) -> Text {

@@ -1,4 +1,5 @@
 import system { FakeDisk, FakeStdout }
+import unix { FakeStderr }
 import ./plain
 
 fn disk_with_run() -> FakeDisk {
@@ -30,6 +31,10 @@ type Mark = u8 where '!' <= it <= '~'
 // Stands in for another program, which changes the file once there have been some writes.
 locked type Meddler { file: io.File, change: Change, writes_before: Int, printed: List<u8> = [] }
 
+fn Meddler.new(change: Change, writes_before: Int) -> Meddler {
+  Meddler { file: io.open_to_write("long"), change, writes_before }
+}
+
 Meddler is Stdout {
   fn write(edit self, data: [u8]) {
     @printed.extend(data)
@@ -60,7 +65,7 @@ test "a run that succeeds is right for the file as it then is" (
   change: Change,
   moment: u8,
   is_in_parts: Bool,
-) with Stdout = Meddler { file: io.open_to_write("long"), change, writes_before: moment % 8 } {
+) with Stdout = Meddler(change, moment % 8), Stderr = FakeStderr {} {
   settings = Settings { wanted: [], min_quality: 0, min_length: 1, max_read_bytes: 1000 }
   plan = Plan { core_count: 1, part_size: if is_in_parts { 2000 } else { 1 << 20 }, overlap: 400 }
   before = "@r\n{"C".repeat(60)}\n+\n{"I".repeat(60)}\n".repeat(100)
@@ -72,7 +77,8 @@ test "a run that succeeds is right for the file as it then is" (
   }
 
   (stdout, stderr) = plain.run(io.read("long"), settings)
-  expect Stdout.printed == stdout.bytes and stderr.ends_with("{counts.report()}\n")
+  expect Stdout.printed == stdout.bytes
+  expect concat([Stderr.bytes, counts.report(), "\n"]) == stderr.bytes
 }
 
 // Nothing provides Stderr here, so any of its writes may fail.
