@@ -61,10 +61,12 @@ Reads at and over the default limit took up to 60 MB, and up to 72 MB when mixed
 ## What's proved
 Two files define the right answer for any input: src/grammar.stet says which reads it holds, damaged or not, and src/rules.stet says what becomes of each. The code is proved to give that answer, in batches or one read at a time:
 - Each read of the input is taken once and in order, with its own name, letters and marks, however the input arrives. Each malformed one gets the right line number and reason.
-- A read is cut at the earliest match of any adapter, and its unreliable ends are cut off what's left. No exact copy of an adapter is written.
+- A read is cut at the earliest match of any adapter, and its unreliable ends are cut off what's left. No exact copy of a whole adapter is written.
 - What's written of a read is either nothing, or its name and one unbroken piece of at least the minimum length. The letters and the marks come from the same positions, so there are as many of each.
 - A read counts as kept just if it's written, and isn't dropped if its piece is long enough. All seven totals are right, and kept, dropped and malformed reads add up to the total.
-- Well-formed reads come back unchanged however they're wrapped, and whatever their marks look like. This covers reads within `--max-read-bytes` whose lines all end in LF or CR LF.
+- In an input with no damage, each read is found as it was written, however it's wrapped and whatever its marks look like. This covers reads within `--max-read-bytes` whose lines all end in LF or CR LF.
+
+In a damaged input, the proofs only say that the rules for damage are followed. Those can lose a good read next to the damage, or write one with the wrong name or marks (NOTES.md).
 
 How far the proofs go depends on how the input is read:
 - **In order** (a pipe, or a file of up to 256 KB), they run from the input to the bytes on standard output and the final counts.
@@ -75,7 +77,7 @@ Of memory, it's proved that the parser never waits for more than `--max-read-byt
 All of this is about runs that finish, with no failure to read or write, on input that doesn't change meanwhile. Indexes and sums that aren't proved safe are checked at run time.
 
 ## What's only tested
-- How options become settings, the printing of warnings and totals, and the exit codes.
+- How options become settings, the printing of warnings and totals, and the exit codes. Of those, it's proved only that a run doesn't exit with 0 or 1 if printing its totals failed.
 - That a run finishes, and doesn't panic.
 - That a run fails if its file changes meanwhile.
 - That a file gives the same on any number of cores as a pipe does.
