@@ -32,6 +32,83 @@ test "a malformed read is reported, and the run goes on" with scenarios {
   })
 }
 
+// Checks a run with `-m 1`, from a file and from a pipe.
+fn expect_run(input: Str, stdout: Str, faults: [(Int, Str)], counts: [Int; 7]) {
+  var stderr = ""
+  for (line, reason) in faults {
+    stderr.add("readtrim: line {line}: malformed read: {reason}\n")
+  }
+
+  stderr.add(report(counts))
+  expected = CommandResult { exit_code: Int(not faults.is_empty()), stdout, stderr }
+  write_file("run", input)
+  expect run_command("-m 1 run") == expected
+  expect run_command("-m 1", input: input) == expected
+}
+
+const wrong_length = "it doesn't have one mark for each letter"
+const name_may_be_marks = "its name may be the marks of the read before"
+
+test "a read whose name may be the marks before it is refused" with scenarios {
+  with_tool(() => {
+    expect_run(
+      "@a\nACGT\n+\n@III\nGGCC\n+\nIIII\n",
+      "",
+      [(1, wrong_length), (4, name_may_be_marks)],
+      [2, 0, 0, 2, 0, 0, 0],
+    )
+    expect_run(
+      "@x\nTTTT\n+\nIIII\n@a\nACGT\nACG\n+\n@III\n@II\nGGCC\nGG\n+\nIIII\n@I\n@c\nCCAA\n+\n#III\n",
+      "@x\nTTTT\n+\nIIII\n@c\nCAA\n+\nIII\n",
+      [(5, wrong_length), (10, name_may_be_marks)],
+      [4, 2, 0, 2, 0, 8, 7],
+    )
+    expect_run(
+      "@a\r\nACGT\r\n+\r\n\r\n@III\r\n\r\nGGCC\r\n+\r\nIIII\r\n@c\r\nTT\r\n+\r\nII",
+      "@c\nTT\n+\nII\n",
+      [(1, wrong_length), (5, name_may_be_marks)],
+      [3, 1, 0, 2, 0, 2, 2],
+    )
+    expect_run(
+      "@a\nACGT\n+\n@bcd\nGGCC\n+\nIIII\n@e\nTT\n+\nII\n",
+      "@e\nTT\n+\nII\n",
+      [(1, wrong_length), (4, name_may_be_marks)],
+      [3, 1, 0, 2, 0, 2, 2],
+    )
+    expect_run(
+      "junk\n@a\nACXT\n+\nIIII\n@b\nACGT\nAX\n+\nIIII\n@I\nGGCC\n+\nIIII\n",
+      "",
+      [
+        (1, "expected @ and a name"),
+        (2, "it has a letter other than A, C, G, T or N"),
+        (6, wrong_length),
+        (11, name_may_be_marks),
+      ],
+      [4, 0, 0, 4, 0, 0, 0],
+    )
+  })
+}
+
+test "a read whose name can't be the marks before it is written" with scenarios {
+  with_tool(() => {
+    expect_run(
+      "@a\nACGT\n+\n@b 1\nGGCC\n+\nIIII\n",
+      "@b 1\nGGCC\n+\nIIII\n",
+      [(1, wrong_length)],
+      [2, 1, 0, 1, 0, 4, 4],
+    )
+    expect_run(
+      "@a\nACGTAC\n+\n@b\nGGCC\n+\nIIII\n",
+      "@b\nGGCC\n+\nIIII\n",
+      [(1, wrong_length)],
+      [2, 1, 0, 1, 0, 4, 4],
+    )
+
+    undamaged = "@a\nACGT\n+\n@III\n@III\nGGCC\n+\nIIII\n"
+    expect_run(undamaged, undamaged, [], [2, 2, 0, 0, 0, 8, 8])
+  })
+}
+
 test "a wrong command line is refused" with scenarios {
   with_tool(() => {
     for (arguments, complaint) in [
