@@ -91,11 +91,23 @@ pub spec fn mark_lines(text: [u8], at: Int, needed: Int) -> Taken {
   Taken { bytes: first.bytes + rest.bytes, end: rest.end }
 }
 
+// The line at whose end there are exactly enough, if there is one. The text's first line is 0.
+pub spec fn last_mark_line(text: [u8], at: Int, needed: Int) -> Int? {
+  require 0 <= at <= text.size
+  decreases text.size - at
+
+  if needed <= 0 or at == text.size { return none }
+  first = line(text, at)
+  if first.bytes.size == needed { return line_count(text[..at]) }
+  last_mark_line(text, first.end, needed - first.bytes.size)
+}
+
 // The shape of a record, before its size and its characters are judged.
 pub spec data Framing {
   end: Int,
   problem: Problem? = none,
   starts_like_a_read: Bool = true,
+  doubtful_line: Int? = none,  // its last line of marks, if they're right but no name follows them
   name: List<u8> = [],
   letters: List<u8> = [],
   marks: List<u8> = [],
@@ -118,9 +130,16 @@ pub spec fn framing(text: [u8]) -> Framing {
     return Framing { end: letters.end, problem: :no_separator, starts_like_a_read }
   }
 
-  marks = mark_lines(text, line(text, letters.end).end, letters.bytes.size)
+  marks_at = line(text, letters.end).end
+  marks = mark_lines(text, marks_at, letters.bytes.size)
   if marks.bytes.size != letters.bytes.size or not is_end_or_name(text, marks.end) {
-    return Framing { end: marks.end, problem: :wrong_length, starts_like_a_read }
+    doubtful_line = if are_marks(marks.bytes) {
+      last_mark_line(text, marks_at, letters.bytes.size)
+    } else {
+      none
+    }
+
+    return Framing { end: marks.end, problem: :wrong_length, starts_like_a_read, doubtful_line }
   }
 
   Framing { end: marks.end, name: heading.bytes[1..], letters: letters.bytes, marks: marks.bytes }
@@ -133,7 +152,15 @@ pub spec data State {
   line_number: Int = 1,
   is_in_damage: Bool = false,
   is_skipping_line: Bool = false,
+  doubtful_line: Int? = none,  // that of the last read that was counted, as a line number
 }
+
+// The same, for a stretch that comes after this many lines.
+pub spec fn State.later(self, lines: Int) -> State {
+  State { ..self, line_number: @line_number + lines, doubtful_line: moved(@doubtful_line, lines) }
+}
+
+spec fn moved(line_number: Int?, lines: Int) -> Int? { (try line_number) + lines }
 
 pub spec data Warning { line_number: Int, problem: Problem }
 
@@ -183,22 +210,24 @@ pub spec fn judged(record: Framing, lines: Int, state: State, limit: Int) -> Ste
   if record.problem is some(problem) { return given_up(problem, record, state) }
   if not are_marks(record.marks) { return given_up(:bad_mark, record, state) }
 
-  found = if are_letters(record.letters) {
-    Found { reads: [Original { name: record.name, letters: record.letters, marks: record.marks }] }
-  } else {
+  found = if not are_letters(record.letters) {
     warned(:bad_letter, state)
+  } else if state.doubtful_line == state.line_number {
+    warned(:doubtful_name, state)
+  } else {
+    Found { reads: [Original { name: record.name, letters: record.letters, marks: record.marks }] }
   }
 
   Step { size: record.end, state: State { line_number: state.line_number + lines }, found }
 }
 
 spec fn given_up(problem: Problem, record: Framing, state: State) -> Step {
+  skipping = State { ..state, is_in_damage: true, is_skipping_line: true }
   is_new = record.starts_like_a_read or not state.is_in_damage
-  Step {
-    size: 0,
-    state: State { ..state, is_in_damage: true, is_skipping_line: true },
-    found: if is_new { warned(problem, state) } else { Found {} },
-  }
+  if not is_new { return Step { size: 0, state: skipping } }
+
+  doubtful_line = moved(record.doubtful_line, state.line_number)
+  Step { size: 0, state: State { ..skipping, doubtful_line }, found: warned(problem, state) }
 }
 
 spec fn warned(problem: Problem, state: State) -> Found {

@@ -118,6 +118,24 @@ test "reads come back through any wrapping, whatever their marks" (count: u8, st
   expect parsed_in_steps(input, Int(step) + 1, 1000) == expected
 }
 
+// Marks with letters among them could spell a read of their own, and a name without a space could
+// be taken for marks. Those are among README.md's limits.
+test "a lost name line costs two reads, and makes up none" (step: u8) {
+  lost = 1 + Sim.below(4)
+  var input = "", expected = List<Text>()
+  for number in 0..5 {
+    letters = drawn_text("ACGTNacgtn", Sim.below(40))
+    marks = drawn_text("@@@!I~", letters.size)
+    if number != lost { input.add("@r {number}\n") }
+    input.add("{wrapped_anyhow(letters)}\n+\n{wrapped_anyhow(marks)}\n")
+    if number != lost and number != lost - 1 { expected.push("r {number} {letters} {marks}") }
+  }
+
+  entries = parsed_in_steps(input, Int(step) + 1, 1000)
+  expect entries.filter(entry => not entry.contains(": ")) == expected
+  expect entries[lost - 1].ends_with(": wrong_length")
+}
+
 test "jumbled lines give the same entries however they arrive" (count: u8, limit: u8) {
   var input = ""
   for _ in 0..count % 24 {

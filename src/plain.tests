@@ -55,6 +55,9 @@ fn framed(lines: [Line]) -> (Record, Int, Problem?) {
 pub fn parse(input: [u8], max_read_bytes: Int) -> List<Found> {
   lines = lines_of(input)
   var found = List<Found>(), at = 0, is_in_damage = false
+
+  // Which of the lines ends the marks of the last read that was counted, if it has them all.
+  var last_marks: Int? = none
   while at < lines.size {
     // Nothing beyond the limit is looked at, so the last line may be cut short.
     first = lines[at]
@@ -68,12 +71,15 @@ pub fn parse(input: [u8], max_read_bytes: Int) -> List<Found> {
     has_bad_mark = record.marks.any(mark => mark < '!' or mark > '~')
     if end <= limit and fault is none and not has_bad_mark {
       found.push(
-        if is_dna(record.letters) {
-          :well_formed(record)
-        } else {
+        if not is_dna(record.letters) {
           :malformed(first.number, :bad_letter)
+        } else if last_marks == at {
+          :malformed(first.number, :doubtful_name)
+        } else {
+          :well_formed(record)
         }
       )
+      last_marks = at + count - 1
       at += count
       is_in_damage = false
       continue
@@ -81,7 +87,16 @@ pub fn parse(input: [u8], max_read_bytes: Int) -> List<Found> {
 
     starts_like_a_read = fault is none or (count > 1 and is_dna(visible[1].text))
     problem: Problem = if end > limit { :too_large } else { fault else :bad_mark }
-    if starts_like_a_read or not is_in_damage { found.push(:malformed(first.number, problem)) }
+    if starts_like_a_read or not is_in_damage {
+      found.push(:malformed(first.number, problem))
+      has_all_marks = 0 < record.marks.size and record.marks.size == record.letters.size
+      last_marks = if end <= limit and has_all_marks and not has_bad_mark {
+        at + count - 1
+      } else {
+        none
+      }
+    }
+
     at += 1
     is_in_damage = true
   }

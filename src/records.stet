@@ -11,6 +11,7 @@ pub table Problem | message: Str {
   bad_letter      | "it has a letter other than A, C, G, T or N"
   bad_mark        | "it has a mark outside ! to ~"
   too_large       | "it takes more than --max-read-bytes"
+  doubtful_name   | "its name may be the marks of the read before"
 }
 
 // A record's letters and marks without their line breaks. The lists are reused for each record.

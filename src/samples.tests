@@ -61,10 +61,11 @@ fn damage(edit rng: Rng, edit record: List<u8>) {
   var at = rng.below(record.size)
   if rng.below(2) == 0 { at += record[at..].find_or_end('\n') }
   byte = "\n\n\r@+ AX!"[rng.below(9)]
-  match rng.below(4) {
+  match rng.below(5) {
     0 => record[at] = byte
     1 => record.insert(at + rng.below(2), byte)
     2 => record.remove_range(at, at + 1)
+    3 => record.remove_range(0, record.find_or_end('\n') + 1)
     else => record.remove_range(at, at + rng.below(record.size - at + 1))
   }
 }

@@ -175,7 +175,7 @@ pub fn Stream.skip(edit self, progress: Progress, edit results: Results) -> Bool
 
   prove every text: List<u8> {
     every state: State {
-      later = State { ..state, line_number: state.line_number + lines_before }
+      later = state.later(lines_before)
       @settings.outcome_from(text, later) == @settings.outcome_from(text, state).later(lines_before)
     }
   } by {

@@ -26,7 +26,7 @@ spec fn renumbered(warnings: [Warning], lines: Int) -> [Warning] {
 }
 
 pub proof fn only_numbers_differ(text: [u8], state: State, lines: Int, limit: Size) {
-  later = State { ..state, line_number: state.line_number + lines }
+  later = state.later(lines)
   found = grammar.parsed(text, state, limit)
 
   decreases 2 * text.size + Int(not state.is_skipping_line)

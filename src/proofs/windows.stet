@@ -160,7 +160,10 @@ proof fn same_marks(text: [u8], longer: [u8], at: Int, needed: Int) {
 
   decreases text.size - at
 
-  claim if marks.end < text.size { grammar.mark_lines(longer, at, needed) == marks }
+  claim if marks.end < text.size {
+    grammar.mark_lines(longer, at, needed) == marks
+      and grammar.last_mark_line(longer, at, needed) == grammar.last_mark_line(text, at, needed)
+  }
 
   if at == text.size { return }
   first = grammar.line(text, at)

@@ -5,6 +5,7 @@ pub proof fn read_comes_back(wrapping: Wrapping, text: [u8], state: State, limit
   size = wrapping.text().size
 
   require wrapping.is_well_formed(), size <= limit, not state.is_skipping_line
+  require state.doubtful_line != state.line_number
   require size <= text.size
     and text[..size] == wrapping.text()
     and grammar.is_end_or_name(text, size)
