@@ -8,7 +8,6 @@
 - **Should the format state each read's length, or have a checksum?** Without one, some damage leaves exactly the text of a well-formed read, which is then trimmed and written. The rates are for random marks, wrapped at 60:
   - Marks are missing, and the reads that follow have just that many characters and no space in their names. They're taken for its marks, and are lost with no warning. This befell 1 in 700 reads of mixed lengths that had lost all of their marks.
   - There are extra marks, as when a line of letters is lost, and they start a line that begins with `@`. Only the extra ones are reported as malformed, and letters may be written with the wrong marks. This befell 1 in 500 reads that had lost a line.
-  - A read's name is lost, and the last line of marks before it begins with `@`. The read before is reported as malformed, and this one is written with those marks as its name. This befell 1 in 40 reads that had lost their name. Refusing it would also lose a good read whose name is just as long as the marks that are missing before it.
 - **Should adapters be looked for again once an unreliable end is cut off?** Here they aren't. If the start of an adapter is followed by unreliable letters with too many mismatches, those letters go and that start is written, however long it is. A second search would cut it, and also a few good letters of other reads by chance.
 - **Should a read that's over `--max-read-bytes` be skipped by its length?** Here it's treated as damage, since its length may be wrong too, and the good reads that it passed over would be lost. So if its marks are wrapped to look like whole reads, those are written. With a limit that's shorter than the names, many reads aren't counted at all.
 - **Does "holding one bounded read" allow a buffer for each core?** Here it does. Each core holds under 1 MB of a file's input and output, and only one read that's larger is held at a time.
@@ -22,9 +21,10 @@
 6. Memory depends on the limit for one read and the number of cores, and never on the size of the input.
 7. The output, the warnings and the totals are the same on any number of cores, and from a file or a pipe.
 8. A run doesn't succeed if its file changed while it was read.
+9. A read whose name may be the marks of the read before, by README.md's rule, is always reported and never written. It counts once, so refusing it doesn't change the total.
 
 ## Other rules
-- A read whose only fault is a bad letter is skipped by its length. After any other fault, each line after its first is tried as the start of a read.
+- A read whose only fault is a bad letter, or a name that may be marks, is skipped by its length. After any other fault, each line after its first is tried as the start of a read.
 - Such a line counts as a new read only if it has `@` and a name, and either DNA letters on the next line or as many marks as letters. So in a damaged stretch the number of malformed reads is a best guess, most of all if its lines are only a few characters long.
 - `--max-read-bytes` counts a read's name, its line breaks and the blank lines after it. Whether a read is within it can therefore depend on its wrapping.
 - A read with no letters is well-formed, and is dropped.

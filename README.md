@@ -37,6 +37,11 @@ Each read has four parts:
 
 A malformed read is left out, and reported with its line number. Reading goes on from the next read. NOTES.md has the details, and the damage that can't be noticed.
 
+When a read loses its name line, the marks before it can look like its name. So an otherwise good read is malformed, with the reason `its name may be the marks of the read before`, if all of these hold:
+- The last read counted before it is malformed, is within `--max-read-bytes`, and has a name and a `+` line.
+- That read's marks, taken by its length, are all from `!` to `~`, and come to exactly as many as its letters at the end of a line.
+- That last line of marks is this read's name line.
+
 ## Trimming
 1. The read is cut at the earliest position where any adapter matches, and the rest is thrown away. A match may have wrong letters, but not missing or extra ones. An N counts as wrong. An adapter that runs off the read's end gets its share of the allowance, rounded down: with `-k 2`, half of it may have one mismatch.
 2. Unreliable letters are cut off both ends of what's left, up to the first reliable one.

@@ -23,7 +23,7 @@ test "trims a file or standard input" with scenarios {
 
 test "a malformed read is reported, and the run goes on" with scenarios {
   with_tool(() => {
-    expect run_command("-a AGATCG -m 5", input: "\n@bad\nACGT\n+\n{sample}") == CommandResult {
+    expect run_command("-a AGATCG -m 5", input: "\n@bad\nACG\n+\n{sample}") == CommandResult {
       exit_code: 1,
       stdout: trimmed_sample,
       stderr: "readtrim: line 2: malformed read: it doesn't have one mark for each letter\n"
@@ -85,6 +85,18 @@ test "a read whose name may be the marks before it is refused" with scenarios {
         (11, name_may_be_marks),
       ],
       [4, 0, 0, 4, 0, 0, 0],
+    )
+  })
+}
+
+test "a good read is refused if its name is just as long as the marks missing before it"
+    with scenarios {
+  with_tool(() => {
+    expect_run(
+      "\n@bad\nACGT\n+\n{sample}",
+      "@two\nAGATCG\n+\nIIIIII\n",
+      [(2, wrong_length), (5, name_may_be_marks)],
+      [3, 1, 0, 2, 0, 6, 6],
     )
   })
 }

@@ -2,7 +2,7 @@
 import ./batches { Batch }
 import ./grammar { Found, State, Warning }
 import ./reads { Original }
-import ./records { Lines, Problem, Unwrapped }
+import ./records { Damage, Lines, Problem, Unwrapped }
 import ./windows { Point, Window }
 
 // The most input that one read may take, with its name, its line breaks and the blank lines after
@@ -20,13 +20,15 @@ pub data Place {
   line_number: Int = 1,
   is_in_damage: Bool = false,      // the last record was broken, and no other has begun since
   is_skipping_line: Bool = false,  // the rest of this line belongs to a broken record
-}
+  doubtful_line: Int? = none,      // it may be the last marks of the last read that was counted
+} where is_in_damage or doubtful_line is none
 
 pub spec fn Place.state(self) -> State {
   State {
     line_number: @line_number,
     is_in_damage: @is_in_damage,
     is_skipping_line: @is_skipping_line,
+    doubtful_line: @doubtful_line,
   }
 }
 
@@ -86,6 +88,7 @@ pub fn Parser.next(edit self, window: [u8], edit at: Size, is_last: Bool) -> Ent
     text = window[at..]
     gathered = if @place.is_in_damage { 0 } else { @batch.gather(text, @max_read_bytes) }
     if gathered > 0 {
+      prove here.state == State { line_number: @place.line_number }
       proof windows.leads_over_run(seen, at, @place.line_number, @batch.run)
       prove @batch.originals(text.first_items(gathered + 64), @batch.count)
         == @batch.run.map(wrapping => wrapping.original)
@@ -100,32 +103,42 @@ pub fn Parser.next(edit self, window: [u8], edit at: Size, is_last: Bool) -> Ent
     if lines.is_at_end() and not is_too_large and not is_last { return none }
 
     proof windows.leads_over_record(seen, here)
+    spec framing = grammar.framing(lines.text)
+    spec step = grammar.judged(framing, lines.breaks_passed, here.state, seen.limit)
+    prove seen.leads(start, step.found, Point { at: at + step.size, state: step.state })
     line_number = @place.line_number
-    (problem, starts_like_a_read): (Problem, Bool) = match shape {
+    damage = match shape {
       :framed(name) if not is_too_large => {
         flaw = @record.bad_character()
         if flaw != :bad_mark {
-          @place.is_in_damage = false
-          @place.line_number += lines.breaks_passed
+          is_doubtful = @place.doubtful_line == line_number
+          @place = Place { line_number: line_number + lines.breaks_passed }
           at += lines.at
+          prove @place.state() == step.state
           if flaw is some(other) { return :malformed(line_number, other) }
+          if is_doubtful { return :malformed(line_number, :doubtful_name) }
           return :well_formed(name)
         }
 
         // It may be a space in the name of another read, which was taken for missing marks.
-        (:bad_mark, true)
+        Damage { problem: :bad_mark }
       }
-      :framed(_) => (:too_large, true)
-      :broken(flaw, is_read) => (if is_too_large { :too_large } else { flaw }, is_read)
+      :framed(_) => Damage { problem: :too_large }
+      :broken(found) if not is_too_large => found
+      :broken(found) => Damage { problem: :too_large, starts_like_a_read: found.starts_like_a_read }
     }
 
     // Only a broken record's first line is skipped, since what looked like its marks may be the
     // next read. Its other lines are then tried in turn, and don't count again unless they start
     // like a read.
-    is_new = starts_like_a_read or not @place.is_in_damage
+    is_new = damage.starts_like_a_read or not @place.is_in_damage
     @place.is_in_damage = true
     @place.is_skipping_line = true
-    if is_new { return :malformed(line_number, problem) }
+    if is_new {
+      @place.doubtful_line = damage.doubtful_line.map(below => line_number + below)
+      prove @place.state() == step.state
+      return :malformed(line_number, damage.problem)
+    }
   }
 }
 

@@ -49,7 +49,8 @@ test "a malformed read counts once, and its neighbors survive" {
     ("@bad\nACGT\n", :no_separator),
     ("@bad\nACGT\n@III\n", :no_separator),
     ("@bad\nACGT\n+\n", :wrong_length),
-    ("@bad\nACGT\n+\nII\n", :wrong_length),
+    ("@bad\nACGT\n+\nI\n", :wrong_length),
+    ("@bad\nACGT\n+\nIII\n", :wrong_length),
     ("@bad\nACGT\n+\n@I\n@II\n", :wrong_length),
     ("@bad\nACGT\n+\nII\nII\nII\n", :wrong_length),
     ("@bad\n{"ACGT".repeat(9)}\n+\n", :wrong_length),
@@ -66,8 +67,38 @@ test "a read that's just as long as the marks missing before it survives, if its
   expect parsed("@a\nACGTACG\n+\n@b 1\nA\n+\nI\n") == "1: bad_mark, b 1 A I"
 }
 
+test "a read whose name alone makes up the marks missing before it is refused" {
+  expect parsed("@a\nA\n+\nI\n@bad\nACGT\n+\nII\n@b\nCC\n+\nII\n@c\nG\n+\nI\n")
+    == "a A I, 5: wrong_length, 9: doubtful_name, c G I"
+}
+
 test "a stray line spoils the read before it" {
   expect parsed("@a\nAC\n+\nII\nII\n@b\nA\n+\nI\n") == "1: wrong_length, b A I"
+}
+
+test "a name is doubtful only after the read whose marks it would end" {
+  // A line that isn't counted doesn't come between them, but a read of either kind does.
+  expect parsed("@a\nACGT\n+\n@I\n@b\nC\n+\nI\n") == "1: wrong_length, 5: doubtful_name"
+  expect parsed("@a\nACGTA\n+\n@I\nA\n@b\nC\n+\nI\n") == "1: wrong_length, 4: no_separator, b C I"
+  expect parsed("@a\nACGTACG\n+\n@I\nA\n+\nI\n@b\nC\n+\nI\n") == "1: wrong_length, I A I, b C I"
+
+  // The earlier read may have a bad letter, so long as it's counted.
+  expect parsed("@a\nAX\n+\n@b\nC\n+\nI\n") == "1: wrong_length, 4: doubtful_name"
+  expect parsed("junk\n@a\nAX\n+\n@b\nC\n+\nI\n") == "1: no_name, b C I"
+}
+
+test "a read that's too large casts no doubt" {
+  input = "@long\nAC\n+\n@b\nC\n+\nI\n"
+  expect parsed(input, limit: 14) == "1: wrong_length, 4: doubtful_name"
+  expect parsed(input, limit: each(12, 13)) == "1: too_large, b C I"
+}
+
+test "a read with a doubtful name keeps any other fault, and is skipped by its length" {
+  expect parsed("@a\nAC\n+\n@b\nX\n+\nI\n") == "1: wrong_length, 4: bad_letter"
+  expect parsed("@a\nAC\n+\n@b\nCC\n+\n@c\nG\n+\nI\n")
+    == "1: wrong_length, 4: wrong_length, 7: doubtful_name"
+  expect parsed("@a\nAC\n+\n@b\nCCCCC\n+\n@c\nG\n+\nI\n@d\nT\n+\nI\n")
+    == "1: wrong_length, 4: doubtful_name, d T I"
 }
 
 test "malformed reads in a row are counted apart" {

@@ -64,6 +64,13 @@ test "a part may begin anywhere, even in marks that look like reads" {
   }
 }
 
+test "a part may end or begin between a doubtful name and the read before it" {
+  input = "@c\nCC\n+\nII\n@a\nACGTAC\n+\n@I\n@I\n\n@b\nGG\n+\nII\n".repeat(3)
+  for part_size in 1..input.size {
+    for overlap in [0, 12, 60] { _ = bytes_read_again(input, keep_all, part_size, overlap) }
+  }
+}
+
 test "the joiner reads only the last of a run of ordinary reads" {
   record = "@r\nACGTAC\nGT\n+\n@IIIII\n@I\n"
   expect bytes_read_again(record.repeat(100), keep_all, 200, 2 * record.size + 1) == record.size

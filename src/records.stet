@@ -20,8 +20,16 @@ pub data Unwrapped { letters: List<u8> = [], marks: List<u8> = [] }
 pub fn Unwrapped.named(self, name: [u8]) -> Read { Read { name, letters: @letters, marks: @marks } }
 
 pub type Shape =
-  | framed(name: [u8])                         // every part is there, and the lengths agree
-  | broken(Problem, starts_like_a_read: Bool)  // there's no telling where the record ends
+  | framed(name: [u8])  // every part is there, and the lengths agree
+  | broken(Damage)      // there's no telling where the record ends
+
+pub data Damage {
+  problem: Problem,
+  starts_like_a_read: Bool = true,
+
+  // If its marks are right but no name follows them, how many lines below its name they end.
+  doubtful_line: Size? = none,
+}
 
 // A position in some text, which moves a line at a time.
 pub type Lines {
@@ -69,12 +77,16 @@ pub inline fn Unwrapped.scan(edit self, edit lines: Lines) -> Shape {
     :framed(name) => {
       framing.problem is none
         and framing.starts_like_a_read
+        and framing.doubtful_line is none
         and name == framing.name
         and @letters == framing.letters
         and @marks == framing.marks
     }
-    :broken(problem, is_read) =>
-      framing.problem == problem and framing.starts_like_a_read == is_read
+    :broken(damage) => {
+      framing.problem == damage.problem
+        and framing.starts_like_a_read == damage.starts_like_a_read
+        and framing.doubtful_line == damage.doubtful_line
+    }
   }
 
   spec text = lines.text
@@ -82,7 +94,9 @@ pub inline fn Unwrapped.scan(edit self, edit lines: Lines) -> Shape {
   @marks.clear()
 
   heading = lines.take_line()
-  if heading.size < 2 or heading[0] != '@' { return :broken(:no_name, false) }
+  if heading.size < 2 or heading[0] != '@' {
+    return :broken(Damage { problem: :no_name, starts_like_a_read: false })
+  }
 
   spec letters_at = lines.at
   spec all_letters = grammar.letter_lines(text, letters_at)
@@ -101,7 +115,8 @@ pub inline fn Unwrapped.scan(edit self, edit lines: Lines) -> Shape {
     }
 
     if lines.is_at_end_or_name() {
-      return :broken(:no_separator, is_dna(@letters[..first_line_size]))
+      starts_like_a_read = is_dna(@letters[..first_line_size])
+      return :broken(Damage { problem: :no_separator, starts_like_a_read })
     }
 
     line = lines.take_line()
@@ -111,20 +126,35 @@ pub inline fn Unwrapped.scan(edit self, edit lines: Lines) -> Shape {
   }
 
   spec all_marks = grammar.mark_lines(text, lines.at, @letters.size)
+  spec last_mark_line = grammar.last_mark_line(text, lines.at, @letters.size)
+  var last_line: Size? = none
   while @marks.size < @letters.size and not lines.is_at_end() {
     spec rest = grammar.mark_lines(lines.text, lines.at, @letters.size - @marks.size)
 
     invariant lines.text == text
       and all_marks.bytes == @marks + rest.bytes
       and all_marks.end == rest.end
+    invariant last_mark_line
+      == (last_line else grammar.last_mark_line(text, lines.at, @letters.size - @marks.size))
+    invariant last_line is none or @marks.size == @letters.size
 
+    this_line = lines.breaks_passed
     @marks.extend(lines.take_line())
+    if @marks.size == @letters.size { last_line = this_line }
   }
 
   // If marks are missing, the next name can make up their number by chance. Then what follows is
   // that read's letters, and not a name.
   if @marks.size != @letters.size or not lines.is_at_end_or_name() {
-    return :broken(:wrong_length, is_dna(@letters[..first_line_size]))
+    return :broken(Damage {
+      problem: :wrong_length,
+      starts_like_a_read: is_dna(@letters[..first_line_size]),
+      doubtful_line: if last_line is none or @bad_character() == :bad_mark {
+        none
+      } else {
+        last_line
+      },
+    })
   }
 
   :framed(heading[1..])

@@ -2,7 +2,7 @@
 fn scanned(text: Str) -> Text {
   var lines = Lines(text), record = Unwrapped {}
   match record.scan(edit lines) {
-    :broken(problem, starts_like_a_read) => "{problem.name} {starts_like_a_read}"
+    :broken(damage) => "{damage.problem.name} {damage.starts_like_a_read}"
     :framed(name) => {
       if record.bad_character() is some(problem) { return problem.name }
       concat([name, " ", record.letters, " ", record.marks, " ", text.bytes[lines.at..]])

@@ -184,7 +184,12 @@ pub fn Stream.skip(edit self, progress: Progress, edit results: Results) -> Bool
 
   for edit fault in results.faults { fault.line_number += lines_before }
   prove results.outcome() == (old results).outcome().later(lines_before)
-  @parser.place = Place { ..progress.place, line_number: lines_before + progress.place.line_number }
+  @parser.place = Place {
+    ..progress.place,
+    line_number: lines_before + progress.place.line_number,
+    doubtful_line: progress.place.doubtful_line.map(number => lines_before + number),
+  }
+
   @trimmer.add_totals(progress.totals)
   @wanted = 1
   true

@@ -18,12 +18,20 @@ numbered_reads() {
   }'
 }
 
+# Prints pairs of reads. The second has lost its name, and the marks before it look like one.
+lost_names() {
+  letters=$(repeated C 30)
+  marks=@marks$(repeated I 24)
+  yes "$(printf '%s\n' @a $letters + $marks $letters + $marks)" | head -n $((7 * $1))
+}
+
 # In the middle are the largest read that's allowed, and one that's too large.
 {
   numbered_reads 200000
   for name in ab abc; do
     echo @$name; repeated C 8388604; printf '\n+\n'; repeated I 8388604; echo
   done
+  lost_names 20000
   numbered_reads 200000
 } > run
 
@@ -31,8 +39,10 @@ numbered_reads() {
 code=0
 cat run | trim > expected 2> expected_err || code=$?
 [ $code = 1 ]
-grep -qx 'total  *400002' expected_err
-grep -qx 'malformed  *81' expected_err
+grep -qx 'total  *440002' expected_err
+grep -qx 'malformed  *40081' expected_err
+[ "$(grep -c 'its name may be the marks' expected_err)" = 20000 ]
+[ "$(grep -c @marks expected)" = 0 ]
 
 expect_same() {
   code=0
