@@ -19,7 +19,7 @@ test "a window is filled from its offset" {
 test "a file that has become shorter, or can't be read, is the input's failure" {
   file = io.open("run")
   var window = [u8(0); 5]
-  expect load(file, 216, edit window) fails ReadFailed { cause: io.Error { reason: :busy, .. } }
+  expect load(file, 216, edit window) fails ReadFailed { cause: io.Error { reason: :changed, .. } }
 
   Disk.read_at.answer_next(:failed(:denied))
   expect load(file, 0, edit window) fails ReadFailed { cause: io.Error { reason: :denied, .. } }

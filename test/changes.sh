@@ -14,6 +14,7 @@ by_redirection() { "$PROGRAM" < run; }
 
 overwrite() { cat new 1<> run; }
 append() { cat new >> run; }
+shrink() { head -n 4 old > run; }
 rename_over() { cp new next; mv next run; }
 
 # Takes a way to run the program, and a change to make once its first read has come out. The rest
@@ -24,14 +25,16 @@ run_during() {
   { code=0; $1 2> err || code=$?; echo $code > code; } | { read -r name; $2; echo "$name"; cat; } > out
 }
 
+changed='it has changed since it was read'
+
 # The smaller file is read in order, and the larger one in parts.
 for count in 800 20000; do
   reads $count C I > old
   reads $count T 5 > new
   for way in by_name by_redirection; do
-    for change in overwrite append; do
+    for change in overwrite append shrink; do
       run_during $way $change
-      if [ "$(cat code)" != 2 ] || ! grep -q changed err || grep -q total err; then
+      if [ "$(cat code)" != 2 ] || ! grep -q "$changed" err || grep -q total err; then
         echo "$count reads, $way, $change: exited with $(cat code), and said: $(cat err)"
         exit 1
       fi
