@@ -61,7 +61,7 @@ fn make(change: Change, file: io.File) {
   }
 }
 
-test "a run that succeeds is right for the file as it then is" (
+test "a run is right for the file as it then is, or says that it changed" (
   change: Change,
   moment: u8,
   is_in_parts: Bool,
@@ -71,14 +71,28 @@ test "a run that succeeds is right for the file as it then is" (
   before = "@r\n{"C".repeat(60)}\n+\n{"I".repeat(60)}\n".repeat(100)
   io.open_to_write("long").add(before)
   Fs.time += 1_000_000_000
-  counts = trim("long", settings, plan) catch ReadFailed(_) {
-    expect Stdout.writes_before < 0
+  counts = trim("long", settings, plan) catch ReadFailed(failure) {
+    expect Stdout.writes_before < 0 and failure.cause.reason == :changed
     return
   }
 
   (stdout, stderr) = plain.run(io.read("long"), settings)
   expect Stdout.printed == stdout.bytes
   expect concat([Stderr.bytes, counts.report(), "\n"]) == stderr.bytes
+}
+
+test "a file that hasn't changed fails for the disk's own reason" with Stdout = FakeStdout {} {
+  settings = Settings { wanted: [], min_quality: 0, min_length: 1, max_read_bytes: 1000 }
+  plan = Plan { core_count: 1, part_size: each(100, 1 << 20), overlap: 40 }
+  reason = each(system.FsError.all)
+  Disk.read_at.answer_next(:failed(reason))
+  Disk.read_at_yielding.answer_next(:failed(reason))
+  _ = trim("run", settings, plan) catch ReadFailed(failure) {
+    expect failure.cause.reason == reason
+    return
+  }
+
+  panic("the run should have failed")
 }
 
 // Nothing provides Stderr here, so any of its writes may fail.
