@@ -20,7 +20,7 @@
 5. Well-formed reads give the same result however they're wrapped, even if their marks look like the start of a read.
 6. Memory depends on the limit for one read and the number of cores, and never on the size of the input.
 7. The output, the warnings and the totals are the same on any number of cores, and from a file or a pipe.
-8. A run doesn't succeed if its file changed while it was read.
+8. A run doesn't succeed if its file changed while it was read, and a run that fails for that says `it has changed since it was read`.
 9. A read whose name may be the marks of the read before, by README.md's rule, is always reported and never written. It counts once, so refusing it doesn't change the total.
 
 ## Other rules

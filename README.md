@@ -84,7 +84,7 @@ All of this is about runs that finish, with no failure to read or write, on inpu
 ## What's only tested
 - How options become settings, the printing of warnings and totals, and the exit codes. Of those, it's proved only that a run doesn't exit with 0 or 1 if printing its totals failed.
 - That a run finishes, and doesn't panic.
-- That a run fails if its file changes meanwhile.
+- That a run fails if its file changes meanwhile, and says so, even if the file shrank.
 - That a file gives the same on any number of cores as a pipe does.
 - That memory as a whole doesn't grow with the input. With a limit of 512 KB for a read, hostile inputs of 4 MB are trimmed in parts within 2 MB, on one core and without printing.
 - That ordinary reads take the fast paths: batches are gathered, the sieve rules out most starts, and each part is used in its turn.

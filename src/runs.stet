@@ -26,16 +26,23 @@ pub fn trim(path: Path?, settings: Settings, plan: Plan) -> Totals {
   counts = if before.size > plan.part_size {
     trim_in_parts(file, before.size, settings, plan)
   } else {
-    trim_in_order(file.reader(), settings)
+    trim_in_order(file.reader(), settings) catch ReadFailed(failure) {
+      // A Reader gives this reason both for a file that has become shorter and for a timeout.
+      if failure.cause.reason is :busy { fail_if_changed(file, before) }
+      fail failure
+    }
   }
 
-  // This is File.fail_if_changed, whose failures couldn't be told from the output's.
+  fail_if_changed(file, before)
+  counts
+}
+
+// This is File.fail_if_changed, whose failures couldn't be told from the output's.
+fn fail_if_changed(file: io.File, before: io.Stat) {
   now = file.stat() catch cause { fail ReadFailed { cause } }
   if now.size != before.size or now.modified != before.modified {
     fail ReadFailed { cause: file.error(:changed) }
   }
-
-  counts
 }
 
 fn trim_in_order(take input: io.Reader, settings: Settings) -> Totals {
@@ -101,12 +108,12 @@ fn trim_parts(core: Size, file: io.File, size: Size, settings: Settings, plan: P
 }
 
 // File.read_at would hand each read that misses the cache to a helper thread, and this core has
-// nothing else to do. A file that has become shorter fails as it does in an io.Reader.
+// nothing else to do. The window is within the size that the file had at the start.
 fn load(file: io.File, offset: Size, edit window: [u8]) {
   var filled: Size = 0
   while filled < window.size {
     match Disk.read_at(file.handle, offset + filled, edit window[filled..]) {
-      :ok(0) => fail ReadFailed { cause: file.error(:busy) }
+      :ok(0) => fail ReadFailed { cause: file.error(:changed) }
       :ok(size) => filled += size
       :failed(reason) => fail ReadFailed { cause: file.error(reason) }
     }
