@@ -66,6 +66,7 @@ Reads at and over the default limit took up to 60 MB, and up to 72 MB when mixed
 ## What's proved
 Two files define the right answer for any input: src/grammar.stet says which reads it holds, damaged or not, and src/rules.stet says what becomes of each. The code is proved to give that answer, in batches or one read at a time:
 - Each read of the input is taken once and in order, with its own name, letters and marks, however the input arrives. Each malformed one gets the right line number and reason.
+- A read whose name may be marks, by the rule above, is reported and not written. Refusing it doesn't change the total.
 - A read is cut at the earliest match of any adapter, and its unreliable ends are cut off what's left. No exact copy of a whole adapter is written.
 - What's written of a read is either nothing, or its name and one unbroken piece of at least the minimum length. The letters and the marks come from the same positions, so there are as many of each.
 - A read counts as kept just if it's written, and isn't dropped if its piece is long enough. All seven totals are right, and kept, dropped and malformed reads add up to the total.

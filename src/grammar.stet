@@ -233,3 +233,20 @@ spec fn given_up(problem: Problem, record: Framing, state: State) -> Step {
 spec fn warned(problem: Problem, state: State) -> Found {
   Found { warnings: [Warning { line_number: state.line_number, problem }] }
 }
+
+spec fn Found.total(self) -> Int { @reads.size + @warnings.size }
+
+// Whichever line is in doubt, no read goes uncounted or is counted twice because of it.
+pub proof fn doubt_changes_no_total(text: [u8], state: State, limit: Size) {
+  trusting = State { ..state, doubtful_line: none }
+
+  decreases 2 * text.size + Int(not state.is_skipping_line)
+
+  claim parsed(text, state, limit).total() == parsed(text, trusting, limit).total()
+
+  unfold parsed(text, state, limit)
+  unfold parsed(text, trusting, limit)
+  if text.is_empty() { return }
+  step = first_step(text, state, limit)
+  doubt_changes_no_total(text[step.size..], step.state, limit)
+}
