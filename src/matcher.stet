@@ -117,6 +117,7 @@ simd fn Words.load(edit self, letters: [u8], reads: [Piece], edit next: Cursor) 
 
   var count: WordCount = 0, skipped = next.at
   for owner in next.owner..reads.size {
+    // The words so far cover the reads from the cursor up to this one.
     invariant @cover(count, reads, next, owner, skipped)
 
     piece = reads[owner]
@@ -157,6 +158,7 @@ simd fn Words.sift(edit self, count: WordCount, wanted: [Sieve]) -> u64 {
 
   var planes = sieves.blank_planes(), with_candidates = u64(0)
   for row in 0..count.ceil_div(row_words) {
+    // No match in the earlier rows has been ruled out.
     invariant every word in 0..row * row_words {
       has_admitted(@candidates[word], wanted, @word(word))
         and (@candidates[word] == 0 or has_bit(with_candidates, word))
@@ -188,6 +190,7 @@ inline fn sift_row(
   ends = sieves.fill_planes(low, high, left, edit planes)
   var found = [u64(0); row_words]
   for done, sieve in wanted {
+    // Each match of the earlier adapters is a candidate.
     invariant every lane in 0..row_words {
       has_admitted(found[lane], wanted[..done], word_of(low, high, left, lane))
     }

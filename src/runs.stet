@@ -59,7 +59,6 @@ fn trim_in_order(take input: io.Reader, settings: Settings) -> Totals {
   spec var written = Outcome {}
   var trimming = Stream(settings), results = Results {}
   loop {
-    invariant input.name == name and input.end == system.no_limit
     invariant io.printed() == written.output and written.counts == Counts {}
     invariant every contents: List<u8> {
       if io.holds(name, contents) {

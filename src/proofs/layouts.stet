@@ -126,7 +126,6 @@ proof fn copies_stretch(stretch: Stretch, so_far: Reach, text: [u8], before: [u8
   next = stretch.reach()
   letters = text[from..from + next.to - to]
   breaks = text[from + next.to - to..next.from]
-  prove after[..next.to] == before[..to] + letters
   prove wrappings.without_breaks(letters) == letters and grammar.line_count(letters) == 0
   prove breaks == [] or breaks == ['\r'] or breaks == ['\n'] or breaks == ['\r', '\n']
 }
@@ -141,10 +140,8 @@ proof fn copied_read_is_held(layout: Layout, text: [u8], letters: [u8], marks: [
 
   claim layout.holds(text, letters, marks)
 
-  loads_32(text, layout.plus_at)
   prove text[layout.plus_at] == '+'
   prove layout.after_plus(text) == ['\n'] or layout.after_plus(text) == ['\r', '\n']
-  prove layout.letter_lines(text) == text[..all.from]
   prove text[..layout.size]
     == layout.letter_lines(text) + ['+'] + layout.after_plus(text) + layout.mark_lines(text)
 }

@@ -103,7 +103,6 @@ pub proof fn leads_over_run(window: Window, at: Int, line_number: Int, run: [Wra
   }
 
   middle = Point { at: at + first.size, state: step.state }
-  prove window.bytes[middle.at] == '@'
   prove every input: List<u8> {
     if window.begins(input) {
       grammar.first_step(input[at..], from.state, window.limit) == step
