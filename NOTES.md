@@ -1,16 +1,7 @@
 # Notes
 
 ## Open questions about the spec
-- **What is the format?** The spec calls it invented, and doesn't give it. README.md defines one, which is close to FASTQ.
-- **Does the whole mismatch allowance apply to an adapter that runs off the read's end?** Here it gets only its share, rounded down. Otherwise most reads would lose their last few letters by chance.
-- **What is an unreliable end?** Here it's the run of letters below a minimum quality, at either end. One good mark ends the run.
-- **Whose is a stray line after a read's marks?** It can't be told from extra marks, which a lost line of letters would leave. So that read is malformed, even if the line is really the next read's name without its `@`. The two then count as one.
-- **Should the format state each read's length, or have a checksum?** Without one, some damage leaves exactly the text of a well-formed read, which is then trimmed and written. The rates are for random marks, wrapped at 60:
-  - Marks are missing, and the reads that follow have just that many characters and no space in their names. They're taken for its marks, and are lost with no warning. This befell 1 in 700 reads of mixed lengths that had lost all of their marks.
-  - There are extra marks, as when a line of letters is lost, and they start a line that begins with `@`. Only the extra ones are reported as malformed, and letters may be written with the wrong marks. This befell 1 in 500 reads that had lost a line.
-- **Should adapters be looked for again once an unreliable end is cut off?** Here they aren't. If the start of an adapter is followed by unreliable letters with too many mismatches, those letters go and that start is written, however long it is. A second search would cut it, and also a few good letters of other reads by chance.
-- **Should a read that's over `--max-read-bytes` be skipped by its length?** Here it's treated as damage, since its length may be wrong too, and the good reads that it passed over would be lost. So if its marks are wrapped to look like whole reads, those are written. With a limit that's shorter than the names, many reads aren't counted at all.
-- **Does "holding one bounded read" allow a buffer for each core?** Here it does. Each core holds under 1 MB of a file's input and output, and only one read that's larger is held at a time.
+None.
 
 ## Rules that must always hold
 1. Every read that's written has exactly as many marks as letters.
@@ -26,7 +17,9 @@
 ## Other rules
 - A read whose only fault is a bad letter, or a name that may be marks, is skipped by its length. After any other fault, each line after its first is tried as the start of a read.
 - Such a line counts as a new read only if it has `@` and a name, and either DNA letters on the next line or as many marks as letters. So in a damaged stretch the number of malformed reads is a best guess, most of all if its lines are only a few characters long.
+- A stray line after a read's marks makes that read malformed, even if the line is really the next read's name without its `@`. The two then count as one.
 - `--max-read-bytes` counts a read's name, its line breaks and the blank lines after it. Whether a read is within it can therefore depend on its wrapping.
+- Each core holds under 1 MB of a file's input and output, and only one read that's larger is held at a time.
 - A read with no letters is well-formed, and is dropped.
 - Names, and the case of letters, are written as they came. A CR at either end of a line is ignored.
 - Adapters are looked for only as they're given, and not as their reverse complements. A whole adapter matches even if it's shorter than `--min-overlap`.

@@ -35,7 +35,7 @@ Each read has four parts:
 
 `@` and `+` are marks too, so the marks end when there are as many as letters. That has to be at the end of a line, and the next line has to begin with `@`. Blank lines and CR LF are allowed. Output isn't wrapped.
 
-A malformed read is left out, and reported with its line number. Reading goes on from the next read. NOTES.md has the details, and the damage that can't be noticed.
+A malformed read is left out, and reported with its line number. Reading goes on from the next read. NOTES.md has the details.
 
 When a read loses its name line, the marks before it can look like its name. So an otherwise good read is malformed, with the reason `its name may be the marks of the read before`, if all of these hold:
 - The last read counted before it is malformed, is within `--max-read-bytes`, and has a name and a `+` line.
@@ -46,6 +46,19 @@ When a read loses its name line, the marks before it can look like its name. So 
 1. The read is cut at the earliest position where any adapter matches, and the rest is thrown away. A match may have wrong letters, but not missing or extra ones. An N counts as wrong. An adapter that runs off the read's end gets its share of the allowance, rounded down: with `-k 2`, half of it may have one mismatch.
 2. Unreliable letters are cut off both ends of what's left, up to the first reliable one.
 3. The read is kept if it's still long enough.
+
+## Limits
+**Some damage goes unnoticed.** The format has no stated length or checksum, so damage can leave exactly the text of a well-formed read, which is then trimmed and written. The rates are for random marks, wrapped at 60.
+- A letter, a mark or a name is changed into another valid one.
+- Marks are missing, and the reads that follow have just that many characters and no space in their names. They're taken for its marks, and are lost with no warning. This befell 1 in 700 reads of mixed lengths that had lost all of their marks.
+- There are extra marks, as when a line of letters is lost, and they start a line that begins with `@`. Only the extra ones are reported, and letters may be written with the wrong marks. This befell 1 in 500 reads that had lost a line.
+- A read's name line is lost, and the read before it is damaged too, is too large, or has marks that look like the start of a read. A fault is reported there, but the nameless read can still be written with a line of marks as its name. Where two reads in a row had lost their names, this befell 1 in 40. Where only one had, it befell none of 100,000.
+
+**A good read can be refused.** If the read before it lacks just as many marks as its name line has characters, and all of those could be marks, it's reported as malformed and isn't written.
+
+**The start of an adapter can be left.** If it's followed by a poor tail with too many mismatches, the tail is cut off as unreliable, and that start is written, however long it is. Adapters aren't looked for a second time.
+
+**A read over `--max-read-bytes` is damage,** and isn't skipped by its length. So if its marks are wrapped to look like whole reads, those are written. With a limit that's shorter than the names, many reads aren't counted at all.
 
 ## Speed
 - A file is trimmed on all cores, 256 KB at a time, and written in order (src/parts.stet). Set `STET_CORES` to use fewer. Input from a pipe is trimmed on one, and so is the rest of a part after 4,096 malformed reads.
@@ -72,7 +85,7 @@ Two files define the right answer for any input: src/grammar.stet says which rea
 - A read counts as kept just if it's written, and isn't dropped if its piece is long enough. All seven totals are right, and kept, dropped and malformed reads add up to the total.
 - In an input with no damage, each read is found as it was written, however it's wrapped and whatever its marks look like. This covers reads within `--max-read-bytes` whose lines all end in LF or CR LF.
 
-In a damaged input, the proofs only say that the rules for damage are followed. Those can lose a good read next to the damage, or write one with the wrong name or marks (NOTES.md).
+In a damaged input, the proofs only say that the rules for damage are followed. Those can lose a good read next to the damage, or write one with the wrong name or marks (see "Limits").
 
 How far the proofs go depends on how the input is read:
 - **In order** (a pipe, or a file of up to 256 KB), they run from the input to the bytes on standard output and the final counts.
