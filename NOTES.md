@@ -13,6 +13,10 @@ None.
 7. The output, the warnings and the totals are the same on any number of cores, and from a file or a pipe.
 8. A run doesn't succeed if its file changed while it was read, and a run that fails for that says `it has changed since it was read`.
 9. A read whose name may be the marks of the read before, by README.md's rule, is always reported and never written. It counts once, so refusing it doesn't change the total.
+10. Mates stay together: the nth first read and the nth second read written as pairs come from one pair of the input, and have the same stem. A finished run writes as many of each.
+11. Rules 1 to 9 hold for a paired run too, and for each of its inputs.
+12. A run that exits with 2 leaves the files of `--mates-out` and `--singles` as they were.
+13. A run without `--mates` gives just what it gave before there were paired runs, as fast.
 
 ## Other rules
 - A read whose only fault is a bad letter, or a name that may be marks, is skipped by its length. After any other fault, each line after its first is tried as the start of a read.
@@ -26,3 +30,9 @@ None.
 - `with_adapter` and `letters_in` cover kept and dropped reads, but not malformed ones.
 - A file has changed if its size or its modification time has, even by `touch`. Renaming or removing it is harmless. Standard input isn't checked if it's a pipe, was partly read already, or is open for writing too.
 - After a failure to read or write, no totals are printed, and the output is incomplete.
+- A single that's dropped for want of `--singles` counts as dropped, and isn't in `letters_out`.
+- A paired run whose file has changed says so, even if the change also put the inputs out of step.
+- If standard output's reader goes away, a paired run exits with 3. Any other run ends quietly with 141.
+- `--mates-out` and `--singles` are refused with `same file` if they're the file or pipe that standard output goes to, since first reads would be lost or mixed with others. Both may be a device such as /dev/null.
+- An output file is written under a hidden name beside it, and renamed just before the totals are printed. It isn't synced. A run that's killed can leave the hidden file until the next one, and a run that exits with 3 may have replaced either file.
+- An output that's a pipe gets its reads as the run goes, even if the run then exits with 2.
