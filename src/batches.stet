@@ -24,6 +24,9 @@ pub type Batch {
   pub readonly places: [Piece; max_reads] = [Piece { start: 0, end: 0 }; max_reads],
   pub readonly headings: [Piece; max_reads] = [Piece { start: 0, end: 0 }; max_reads],
 
+  // For each read, how many of the batch's lines come before it.
+  pub readonly lines_before: [Size; max_reads] = [0; max_reads],
+
   pub readonly count: ReadCount = 0,
   pub readonly letter_count: Size = 0,
   pub readonly line_count: Size = 0,
@@ -90,6 +93,7 @@ simd fn Batch.gather_alike(edit self, text: [u8], start: Size, max_read_bytes: S
 
     @headings[count] = Piece { start: at, end: heading_end }
     @places[count] = Piece { start: filled, end: filled + size }
+    @lines_before[count] = @line_count + (count - @count) * @layout.line_count
 
     // The rest, up to `count`, only notes for the proof how this read was written.
     spec body = text[newline + 1..]

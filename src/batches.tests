@@ -22,7 +22,7 @@ fn checked_count(edit batch: Batch, text: [u8], limit: Int = 1 << 24) -> Int {
   used = batch.gather(text, limit)
   found = List.filled_by(batch.count, index => {
     Read { name, letters, marks } = batch.read_in(index, text)
-    plain.Found.well_formed(plain.Record { name, letters, marks })
+    plain.Found.well_formed(1 + batch.lines_before[index], plain.Record { name, letters, marks })
   })
 
   if used > 0 {

@@ -11,8 +11,8 @@ pub type ByteLimit = Int where 1 <= it <= 1 << 40
 
 // Letters and marks are in the parser's `batch` or `record`, until it's asked for the next entry.
 pub type Entry =
-  | batch(text: [u8])  // several well-formed reads, which came from this text
-  | well_formed(name: [u8])
+  | batch(line_number: Int, text: [u8])  // several well-formed reads, which came from this text
+  | well_formed(line_number: Int, name: [u8])
   | malformed(line_number: Int, Problem)
 
 // All that the parser remembers of the input that it has finished with.
@@ -46,8 +46,8 @@ pub spec fn Parser.point(self, at: Int) -> Point { Point { at, state: @place.sta
 // What the entry that was just returned stands for.
 pub spec fn Parser.found(self, entry: Entry?) -> Found {
   match entry {
-    some(:batch(text)) => Found { reads: @batch.originals(text, @batch.count) }
-    some(:well_formed(name)) if @record.letters.size == @record.marks.size => {
+    some(:batch(_, text)) => Found { reads: @batch.originals(text, @batch.count) }
+    some(:well_formed(_, name)) if @record.letters.size == @record.marks.size => {
       Found { reads: [Original { name, letters: @record.letters, marks: @record.marks }] }
     }
     some(:malformed(line_number, problem)) => Found { warnings: [Warning { line_number, problem }] }
@@ -65,10 +65,10 @@ pub fn Parser.next(edit self, window: [u8], edit at: Size, is_last: Bool) -> Ent
 
   // The entry is just what comes next in the input, so none is lost, repeated or changed.
   claim seen.leads(start, @found(result), @point(at))
-  claim if result is some(:well_formed(_)) { @record.letters.size == @record.marks.size }
+  claim if result is some(:well_formed(_, _)) { @record.letters.size == @record.marks.size }
   claim old at <= at <= window.size and @max_read_bytes == old @max_read_bytes
 
-  claim if result is some(:batch(text)) { @batch.is_from(text) }
+  claim if result is some(:batch(_, text)) { @batch.is_from(text) }
 
   // The caller never has to keep more than one read's worth, and nothing is left over at the end.
   claim if result is none { window.size - at <= @max_read_bytes }
@@ -86,6 +86,7 @@ pub fn Parser.next(edit self, window: [u8], edit at: Size, is_last: Bool) -> Ent
 
     // In a damaged stretch, most lines would be tried in vain.
     text = window[at..]
+    line_number = @place.line_number
     gathered = if @place.is_in_damage { 0 } else { @batch.gather(text, @max_read_bytes) }
     if gathered > 0 {
       prove here.state == State { line_number: @place.line_number }
@@ -94,7 +95,7 @@ pub fn Parser.next(edit self, window: [u8], edit at: Size, is_last: Bool) -> Ent
         == @batch.run.map(wrapping => wrapping.original)
       @place.line_number += @batch.line_count
       at += gathered
-      return :batch(text[..gathered + 64])
+      return :batch(line_number, text[..gathered + 64])
     }
 
     var lines = Lines(text.first_items(@max_read_bytes + 1))
@@ -106,7 +107,6 @@ pub fn Parser.next(edit self, window: [u8], edit at: Size, is_last: Bool) -> Ent
     spec framing = grammar.framing(lines.text)
     spec step = grammar.judged(framing, lines.breaks_passed, here.state, seen.limit)
     prove seen.leads(start, step.found, Point { at: at + step.size, state: step.state })
-    line_number = @place.line_number
     damage = match shape {
       :framed(name) if not is_too_large => {
         flaw = @record.bad_character()
@@ -117,7 +117,7 @@ pub fn Parser.next(edit self, window: [u8], edit at: Size, is_last: Bool) -> Ent
           prove @place.state() == step.state
           if flaw is some(other) { return :malformed(line_number, other) }
           if is_doubtful { return :malformed(line_number, :doubtful_name) }
-          return :well_formed(name)
+          return :well_formed(line_number, name)
         }
 
         // It may be a space in the name of another read, which was taken for missing marks.

@@ -1,5 +1,8 @@
+import random
 import sim
+import ./plain
 import ./reads
+import ./samples
 
 // Describes each entry of an input that arrives `step` bytes at a time.
 fn parsed_in_steps(input: [u8], step: Int, limit: ByteLimit) -> List<Text> {
@@ -19,10 +22,10 @@ fn parsed_in_steps(input: [u8], step: Int, limit: ByteLimit) -> List<Text> {
 
 fn described(parser: Parser, entry: Entry) -> List<Text> {
   match entry {
-    :batch(text) => {
+    :batch(_, text) => {
       List.filled_by(parser.batch.count, index => spelled(parser.batch.read_in(index, text)))
     }
-    :well_formed(name) => [spelled(parser.record.named(name))]
+    :well_formed(_, name) => [spelled(parser.record.named(name))]
     :malformed(line_number, problem) => ["{line_number}: {problem.name}"]
   }
 }
@@ -174,4 +177,20 @@ test "jumbled lines give the same entries however they arrive" (count: u8, limit
   }
 
   _ = parsed(input, Int(limit) + 1)
+}
+
+test "each read has the line number that the plain version gives it" (seed: u64) {
+  var rng = random.new(seed)
+  input = samples.drawn_run(edit rng, [], 60)
+  var parser = Parser(1 << 24), at: Size = 0, numbers = List<Int>()
+  while parser.next(input, edit at, true) is some(entry) {
+    match entry {
+      :batch(first, _) => {
+        numbers.extend(parser.batch.lines_before[..parser.batch.count].map(lines => first + lines))
+      }
+      :well_formed(number, _) | :malformed(number, _) => numbers.push(number)
+    }
+  }
+
+  expect numbers == plain.parse(input, 1 << 24).map(found => found.line_number())
 }

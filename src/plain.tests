@@ -5,7 +5,13 @@ import ./records { Problem }
 import ./stream { Settings }
 
 pub data Record { name: List<u8>, letters: List<u8>, marks: List<u8> }
-pub type Found = well_formed(Record) | malformed(line_number: Int, Problem)
+pub type Found = well_formed(line_number: Int, Record) | malformed(line_number: Int, Problem)
+
+pub fn Found.line_number(self) -> Int {
+  match self {
+    :well_formed(number, _) | :malformed(number, _) => number
+  }
+}
 
 // A line that isn't blank, without the CRs at its ends.
 data Line { number: Int, start: Int, text: List<u8> }
@@ -76,7 +82,7 @@ pub fn parse(input: [u8], max_read_bytes: Int) -> List<Found> {
         } else if last_marks == at {
           :malformed(first.number, :doubtful_name)
         } else {
-          :well_formed(record)
+          :well_formed(first.number, record)
         }
       )
       last_marks = at + count - 1
@@ -115,7 +121,7 @@ pub fn run(input: [u8], settings: Settings) -> (Text, Text) {
         malformed += 1
         stderr.add("readtrim: line {line_number}: malformed read: {problem.message}\n")
       }
-      :well_formed(Record { name, letters, marks }) => {
+      :well_formed(_, Record { name, letters, marks }) => {
         cut = adapters.plain_earliest_match(settings.wanted, letters)
         with_adapter += Int(cut < letters.size)
         letters_in += letters.size

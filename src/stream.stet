@@ -119,8 +119,8 @@ pub fn Stream.feed(edit self, window: [u8], is_last: Bool, edit results: Results
     proof outcomes.adds_up(found, @parser.found(entry), @settings.rules())
     spec found = found.plus(@parser.found(entry))
     match entry {
-      :batch(text) => @trimmer.trim_batch(@parser.batch, text, edit results.output)
-      :well_formed(name) => _ = @trimmer.trim(@parser.record.named(name), edit results.output)
+      :batch(_, text) => @trimmer.trim_batch(@parser.batch, text, edit results.output)
+      :well_formed(_, name) => _ = @trimmer.trim(@parser.record.named(name), edit results.output)
       :malformed(line_number, problem) => {
         @trimmer.count_malformed()
         results.faults.push(Fault { line_number, problem })

@@ -49,7 +49,7 @@ test "a batch is trimmed as its reads would be, one at a time" (seed: u64) {
   var slow = copy fast, fast_output = Output(), slow_output = Output()
   var stream = Parser(1 << 24), at: Size = 0
   while stream.next(input, edit at, true) is some(entry) {
-    :batch(text) = entry else continue
+    :batch(_, text) = entry else continue
     batch = stream.batch
     fast.trim_batch(batch, text, edit fast_output)
     for index in 0..batch.count { _ = slow.trim(batch.read_in(index, text), edit slow_output) }
