@@ -110,43 +110,80 @@ pub fn parse(input: [u8], max_read_bytes: Int) -> List<Found> {
   found
 }
 
-// Returns what the command writes to standard output and to standard error.
-pub fn run(input: [u8], settings: Settings) -> (Text, Text) {
-  var stdout = List<u8>(), stderr = "", total = 0, kept = 0, malformed = 0
-  var with_adapter = 0, letters_in = 0, letters_out = 0
-  for found in parse(input, settings.max_read_bytes) {
-    total += 1
-    match found {
-      :malformed(line_number, problem) => {
-        malformed += 1
-        stderr.add("readtrim: line {line_number}: malformed read: {problem.message}\n")
-      }
-      :well_formed(_, Record { name, letters, marks }) => {
-        cut = adapters.plain_earliest_match(settings.wanted, letters)
-        with_adapter += Int(cut < letters.size)
-        letters_in += letters.size
+// What becomes of a read in an input that's trimmed alone.
+pub data Trimmed {
+  line_number: Int,
+  problem: Problem? = none,
+  stem: List<u8> = [],
+  text: List<u8> = [],
+  letters_kept: Int = 0,
+}
 
-        lowest = settings.min_quality + 33
-        first = marks[..cut].find_where(mark => Int(mark) >= lowest) else continue
-        last = marks[..cut].find_last_where(mark => Int(mark) >= lowest) else continue
-        if last + 1 - first < settings.min_length { continue }
-        stdout.extend(concat([
-          "@",
-          name,
-          "\n",
-          letters[first..last + 1],
-          "\n+\n",
-          marks[first..last + 1],
-          "\n",
-        ]))
-        kept += 1
-        letters_out += last + 1 - first
-      }
-    }
+pub fn stem(name: [u8]) -> List<u8> {
+  var word = List<u8>()
+  for byte in name {
+    if byte is ' ' | '\t' { break }
+    word.push(byte)
   }
 
-  counts = [total, kept, total - kept - malformed, malformed, with_adapter, letters_in, letters_out]
-  (stdout.utf8_lossy(), stderr + report(counts))
+  if word.ends_with("/1") or word.ends_with("/2") { word.truncate(word.size - 2) }
+  word
+}
+
+fn trimmed(found: Found, settings: Settings) -> Trimmed {
+  match found {
+    :malformed(line_number, problem) => Trimmed { line_number, problem }
+    :well_formed(line_number, Record { name, letters, marks }) => {
+      dropped = Trimmed { line_number, stem: stem(name) }
+      cut = adapters.plain_earliest_match(settings.wanted, letters)
+      lowest = settings.min_quality + 33
+      first = marks[..cut].find_where(mark => Int(mark) >= lowest) else return dropped
+      last = marks[..cut].find_last_where(mark => Int(mark) >= lowest) else return dropped
+      if last + 1 - first < settings.min_length { return dropped }
+      text =
+        concat(["@", name, "\n", letters[first..last + 1], "\n+\n", marks[first..last + 1], "\n"])
+      Trimmed { ..dropped, text, letters_kept: last + 1 - first }
+    }
+  }
+}
+
+pub fn trimmed_reads(input: [u8], settings: Settings) -> List<Trimmed> {
+  parse(input, settings.max_read_bytes).map(found => trimmed(found, settings))
+}
+
+// Returns how many reads have an adapter, and how many letters there are.
+fn contents(input: [u8], settings: Settings) -> (Int, Int) {
+  var with_adapter = 0, letters_in = 0
+  for found in parse(input, settings.max_read_bytes) {
+    :well_formed(_, Record { letters, .. }) = found else continue
+    with_adapter += Int(adapters.plain_earliest_match(settings.wanted, letters) < letters.size)
+    letters_in += letters.size
+  }
+
+  (with_adapter, letters_in)
+}
+
+fn Trimmed.warning(self, label: Str) -> Text {
+  problem = @problem else return ""
+  "readtrim: {label} {@line_number}: malformed read: {problem.message}\n"
+}
+
+fn totals(all: [Trimmed], kept: [Trimmed], with_adapter: Int, letters_in: Int) -> Text {
+  malformed = all.count(each => each.problem is not none)
+  dropped = all.size - kept.size - malformed
+  letters_out = kept.sum(each => each.letters_kept)
+  report([all.size, kept.size, dropped, malformed, with_adapter, letters_in, letters_out])
+}
+
+fn text_of(written: [Trimmed]) -> Text { written.flat_map(each => each.text).utf8_lossy() }
+
+// Returns what the command writes to standard output and to standard error.
+pub fn run(input: [u8], settings: Settings) -> (Text, Text) {
+  all = trimmed_reads(input, settings)
+  kept = all.filter(each => each.letters_kept > 0)
+  (with_adapter, letters_in) = contents(input, settings)
+  warnings = all.map(each => each.warning("line")).join("")
+  (text_of(kept), warnings + totals(all, kept, with_adapter, letters_in))
 }
 
 pub fn report(counts: [Int; 7]) -> Text {

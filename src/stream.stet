@@ -1,6 +1,7 @@
 // Parses and trims consecutive windows of input, and collects what's to be written.
 import ./adapters { Adapter }
 import ./grammar { Found, State, Warning }
+import ./listings { Listing }
 import ./outcomes { Outcome, outcome_of }
 import ./outputs { Output }
 import ./parser { ByteLimit, Parser, Place }
@@ -135,10 +136,36 @@ pub fn Stream.feed(edit self, window: [u8], is_last: Bool, edit results: Results
     outcomes.adds_up(found, rest, @settings.rules())
   }
 
-  // An unfinished read is scanned again from its start. Doubling keeps that work linear.
-  unfinished = if results.is_full() { 0 } else { window.size - used }
-  @wanted = min(2 * unfinished, @parser.max_read_bytes) + 1
+  @want_more_than(if results.is_full() { 0 } else { window.size - used })
   used
+}
+
+// Is to a paired run what `feed` is to any other, but adds to what the listing has already.
+pub fn Stream.list(edit self, window: [u8], is_last: Bool, edit listing: Listing) -> Size {
+  var used: Size = 0
+  while not listing.is_full() {
+    entry = @parser.next(window, edit used, is_last) else break
+    match entry {
+      :batch(line_number, text) =>
+        listing.add_batch(line_number, @parser.batch, text, edit @trimmer)
+      :well_formed(line_number, name) => {
+        listing.add_read(line_number, @parser.record.named(name), edit @trimmer)
+      }
+      :malformed(line_number, problem) => {
+        @trimmer.count_malformed()
+        listing.add_malformed(line_number, problem)
+      }
+    }
+  }
+
+  if is_last and not listing.is_full() { listing.end(@totals()) }
+  @want_more_than(if listing.is_full() { 0 } else { window.size - used })
+  used
+}
+
+// An unfinished read is scanned again from its start. Doubling keeps that work linear.
+fn Stream.want_more_than(edit self, unfinished: Size) {
+  @wanted = min(2 * unfinished, @parser.max_read_bytes) + 1
 }
 
 pub fn Stream.guess_start(edit self, text: [u8]) -> Size? {

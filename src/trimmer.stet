@@ -18,6 +18,9 @@ pub type Trimmer {
   min_length: Length,
   pub readonly totals: Totals,
 
+  // For each read of the last batch, or 0 if it was dropped.
+  pub readonly letters_kept: [Size; max_reads] = [0; max_reads],
+
   // Scratch space for a batch.
   cuts: [Size; max_reads] = [0; max_reads],
   pieces: [Kept; max_reads] = [Kept { index: 0, start: 0, size: 0 }; max_reads],
@@ -111,7 +114,8 @@ pub simd fn Trimmer.trim_batch(edit self, batch: Batch, text: [u8], edit output:
     proof piece_follows_rules(followed, batch, text, cut, @pieces[kept])
     is_kept = piece.size() >= @min_length
     kept += Int(is_kept)
-    letters_out += Int(is_kept) * piece.size()
+    @letters_kept[index] = Int(is_kept) * piece.size()
+    letters_out += @letters_kept[index]
     with_adapter += Int(cut < place.end)
   }
 
