@@ -20,10 +20,11 @@ const item_bytes = 64
 pub type Listing {
   capacity: Size,  // in bytes. The read or batch that fills it may go beyond that
   pub readonly items: List<Item> = [],
+  pub readonly paired: Size = 0,  // how many of the items are finished with
   pub readonly stems: Output = Output(),
   pub readonly output: Output = Output(),
   pub readonly final_totals: Totals? = none,  // the whole input's, if it ends with these reads
-} where capacity >= 1
+} where capacity >= 1, paired <= items.size
 
 pub fn Listing.new(capacity: Size) -> Listing { Listing { capacity } }
 
@@ -39,7 +40,19 @@ pub inline fn Listing.text(self, item: Item) -> [u8] {
   @output.bytes()[item.text.start..item.text.end]
 }
 
+// The first read that isn't paired yet.
+pub inline fn Listing.next(self) -> Item? { @items.get(@paired) }
+
+pub inline fn Listing.advance(edit self) {
+  require @paired < @items.size
+
+  @paired += 1
+}
+
+pub fn Listing.needs_more(self) -> Bool { @paired == @items.size and @final_totals is none }
+
 pub fn Listing.clear(edit self) {
+  @paired = 0
   @items.clear()
   @stems.clear()
   @output.clear()

@@ -186,6 +186,71 @@ pub fn run(input: [u8], settings: Settings) -> (Text, Text) {
   (text_of(kept), warnings + totals(all, kept, with_adapter, letters_in))
 }
 
+// `mates_out` and `singles` are what's sent to those outputs, even if the run doesn't finish.
+pub data PairedRun {
+  exit_code: Int = 0,
+  stdout: Text = "",
+  stderr: Text = "",
+  mates_out: Text = "",
+  singles: Text = "",
+}
+
+fn why_out_of_step(first: Trimmed?, second: Trimmed?) -> Text? {
+  if first is none {
+    return "the read at mates line {(try second).line_number} has no mate"
+  }
+
+  if second is none {
+    return "the read at line {(try first).line_number} has no mate"
+  }
+
+  (one, other) = (try first, try second)
+  if one.problem is not none or other.problem is not none or one.stem == other.stem { return none }
+  "the names at line {one.line_number} and mates line {other.line_number} don't match"
+}
+
+pub fn run_paired(
+  first_input: [u8],
+  first_settings: Settings,
+  second_input: [u8],
+  second_settings: Settings,
+  has_mates_out: Bool,
+  has_singles: Bool,
+) -> PairedRun {
+  firsts = trimmed_reads(first_input, first_settings)
+  seconds = trimmed_reads(second_input, second_settings)
+  var made = PairedRun {}, kept = List<Trimmed>(), pairs_kept = 0, singles = 0
+  for at in 0..max(firsts.size, seconds.size) {
+    if why_out_of_step(firsts.get(at), seconds.get(at)) is some(reason) {
+      made.stderr.add("readtrim: out of step at pair {at + 1}: {reason}\n")
+      return PairedRun { ..made, exit_code: 2 }
+    }
+
+    made.stderr.add(firsts[at].warning("line") + seconds[at].warning("mates line"))
+    good = [firsts[at], seconds[at]].filter(each => each.letters_kept > 0)
+    pairs_kept += Int(good.size == 2)
+    singles += Int(good.size == 1)
+    if good.size == 2 {
+      made.stdout.add(text_of(if has_mates_out { good[..1] } else { good[..] }))
+      if has_mates_out { made.mates_out.add(text_of(good[1..])) }
+      kept.extend(good)
+    } else if has_singles {
+      made.singles.add(text_of(good))
+      kept.extend(good)
+    }
+  }
+
+  (one, other) = (contents(first_input, first_settings), contents(second_input, second_settings))
+  made.exit_code = Int(not made.stderr.is_empty())
+  made.stderr.add(totals(firsts + seconds, kept, one.0 + other.0, one.1 + other.1))
+  made.stderr.add(pairs_report(firsts.size, pairs_kept, singles))
+  made
+}
+
+pub fn pairs_report(pairs: Int, pairs_kept: Int, singles: Int) -> Text {
+  "pairs        {pairs}\npairs_kept   {pairs_kept}\nsingles      {singles}\n"
+}
+
 pub fn report(counts: [Int; 7]) -> Text {
   var text = ""
   for i, label in "total kept dropped malformed with_adapter letters_in letters_out".words()

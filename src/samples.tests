@@ -83,3 +83,26 @@ pub fn drawn_run(edit rng: Rng, wanted: [Adapter], count: Int) -> Text {
 
   run.utf8_lossy()
 }
+
+fn drawn_mates(edit rng: Rng, wanted: [Adapter], count: Int, suffix: Str) -> Text {
+  reads_per_shape = one_of(edit rng, [1, 8, 1000])
+  reads_per_fault = one_of(edit rng, [10, 1000])
+  var run = List<u8>(), shape = drawn_shape(edit rng)
+  for number in 0..count {
+    if rng.below(reads_per_shape) == 0 { shape = drawn_shape(edit rng) }
+    var record = concat(["@p{number}", ["", suffix][rng.below(2)], [" ", "\t"][rng.below(2)]])
+    record.extend(drawn_record(edit rng, shape, wanted))
+    if rng.below(reads_per_fault) == 0 { damage(edit rng, edit record) }
+    run.extend(record)
+  }
+
+  run.utf8_lossy()
+}
+
+// The two inputs are in step, unless damage or an extra read at the end spoils that.
+pub fn drawn_pairs(edit rng: Rng, wanted: [Adapter], count: Int) -> (Text, Text) {
+  first_count = count + Int(rng.below(10) == 0)
+  second_count = count + Int(rng.below(10) == 0)
+  first = drawn_mates(edit rng, wanted, first_count, "/1")
+  (first, drawn_mates(edit rng, wanted, second_count, "/2"))
+}

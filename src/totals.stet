@@ -95,6 +95,13 @@ pub fn Totals.add(edit self, more: Totals) {
   @letters_out += more.letters_out
 }
 
+// Counts as dropped some reads that were counted as kept.
+pub fn Totals.drop_kept(edit self, reads: Int, letters: Int) {
+  @kept -= reads
+  @dropped += reads
+  @letters_out -= letters
+}
+
 pub fn Totals.report(self) -> Text {
   """
     total        {@reads}

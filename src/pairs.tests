@@ -1,0 +1,91 @@
+import random
+import ./plain { PairedRun }
+import ./samples
+import ./stream { Settings, Stream }
+
+// Lists an input a little at a time.
+data Source { trimming: Stream, input: Text, used: Size = 0, listing: Listing }
+
+fn Source.refill(edit self) {
+  if not @listing.needs_more() { return }
+  @listing.clear()
+  @used += @trimming.list(@input.bytes[@used..], true, edit @listing)
+}
+
+fn paired(edit firsts: Source, edit seconds: Source, routing: Routing) -> PairedRun {
+  var pairer = Pairer(routing), results = PairResults {}, run = PairedRun {}
+  loop {
+    firsts.refill()
+    seconds.refill()
+    ending = pairer.pair_off(edit firsts.listing, edit seconds.listing, edit results)
+    run.stdout.add(results.stdout.bytes().utf8_lossy())
+    run.mates_out.add(results.mates_out.bytes().utf8_lossy())
+    run.singles.add(results.singles.bytes().utf8_lossy())
+    for (side, Fault { line_number, problem }) in results.faults {
+      run.stderr.add("readtrim: {side.line_label} {line_number}: ")
+      run.stderr.add("malformed read: {problem.message}\n")
+    }
+
+    known = ending else continue
+    match known {
+      :finished(reads, counts) => {
+        run.exit_code = Int(reads.malformed > 0)
+        run.stderr.add("{reads.report()}\n{counts.report()}\n")
+      }
+      :out_of_step(place) => {
+        run.exit_code = 2
+        run.stderr.add("readtrim: {place.message()}\n")
+      }
+    }
+
+    return run
+  }
+}
+
+test "listings of any sizes are paired as the plain version pairs the inputs" (
+  seed: u64,
+  has_mates_out: Bool,
+  has_singles: Bool,
+) {
+  var rng = random.new(seed)
+  settings = samples.drawn_settings(edit rng)
+  (first, second) = samples.drawn_pairs(edit rng, settings.wanted, 40)
+  var firsts = Source {
+    trimming: Stream(settings),
+    input: first,
+    listing: Listing(1 + rng.below(5000)),
+  }
+
+  var seconds = Source {
+    trimming: Stream(settings),
+    input: second,
+    listing: Listing(1 + rng.below(5000)),
+  }
+
+  expect paired(edit firsts, edit seconds, Routing { has_mates_out, has_singles })
+    == plain.run_paired(first, settings, second, settings, has_mates_out, has_singles)
+}
+
+// Each read is good, short or malformed, and has one of two stems.
+const kinds: List<Text> = [
+  "",
+  "@p/1\nAC\n+\nII\n",
+  "@q\nGG\n+\nII\n",
+  "@p/2\nA\n+\nI\n",
+  "@q 2\nC\n+\nI\n",
+  "@r\nAX\n+\nII\n",
+]
+
+test "every kind of read meets every other, and the end of the input" {
+  settings = Settings { wanted: [], min_quality: 0, min_length: 2, max_read_bytes: 100 }
+  (has_mates_out, has_singles, capacity) = (each(false, true), each(false, true), each(1, 1000))
+  inputs = kinds.flat_map(kind => kinds.map(next => kind + next))
+  for first in inputs {
+    for second in inputs {
+      var firsts = Source { trimming: Stream(settings), input: first, listing: Listing(capacity) }
+      var seconds = Source { trimming: Stream(settings), input: second, listing: Listing(capacity) }
+      expect paired(edit firsts, edit seconds, Routing { has_mates_out, has_singles })
+        == plain.run_paired(first, settings, second, settings, has_mates_out, has_singles)
+    }
+  }
+}
