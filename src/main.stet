@@ -2,12 +2,16 @@
 import cli
 import cores
 import io
+import system
 import ./adapters { Adapter }
+import ./paired_runs { GivenUp, Input }
+import ./pairs { OutOfStep }
 import ./parser
 import ./parts { Plan }
 import ./quality
 import ./runs { ReadFailed }
 import ./stream { Settings }
+import ./totals { Totals }
 import ./trimmer
 
 // Cuts adapters and unreliable ends off DNA reads, and prints totals on standard error.
@@ -19,22 +23,28 @@ data Options {
   min_quality: quality.Quality = 20,  // cut letters below this quality off both ends
   min_length: trimmer.Length = 20,  // drop a read that's left with fewer letters
   max_read_bytes: parser.ByteLimit = 16_777_216,  // a read that takes more input is malformed
+  mates: cli.FileOrDash?,  // the second read of each pair, in the same order as the first
+  mate_adapter: List<adapters.Sequence>,  // an adapter to cut off second reads, in place of -a's
 }
-  where adapter.all(sequence => mismatches < sequence.size),
-    "--mismatches has to be less than each adapter's length"
+  where (adapter + mate_adapter).all(sequence => mismatches < sequence.size),
+    "--mismatches has to be less than each adapter's length",
+    mates is not none or mate_adapter.is_empty(), "--mate-adapter needs --mates",
+    mates is none or mates?.file() is not none or file?.file() is not none,
+    "the first reads and --mates can't both be standard input"
 
 Options is cli.Cli {
   file as "FILE",
   adapter as "-a --adapter LETTERS",
   mismatches as "-k --mismatches",
   min_quality as "-q --min-quality",
-  min_length as "-m --min-length"
+  min_length as "-m --min-length",
+  mate_adapter as "-A --mate-adapter LETTERS"
 }
 
-fn Options.settings(self) -> Settings {
+fn Options.settings(self, sequences: [adapters.Sequence]) -> Settings {
   Settings {
     // A whole adapter is always enough, even if it's shorter than --min-overlap.
-    wanted: @adapter.map(sequence => Adapter {
+    wanted: sequences.map(sequence => Adapter {
       sequence,
       mismatches: @mismatches,
       min_overlap: min(@min_overlap, sequence.size),
@@ -52,18 +62,40 @@ fn main() -> u8 {
 fn run(plan: Plan) -> u8 {
   // A run doesn't count as finished if its totals were lost.
   claim if result <= 1 {
-    after runs.trim returned _ { Stderr.write returned :done }
+    after trim returned _ { Stderr.write returned :done }
   }
 
   options = cli.read<Options>("readtrim") catch e { return cli.report(e) }
   {
-    counts = runs.trim(options.file?.path(), options.settings(), plan)
-    runs.write_stderr(counts.report())
+    (counts, report) = trim(options, plan)
+    runs.write_stderr(report)
     if counts.malformed > 0 { 1 } else { 0 }
   } catch e {
     match e {
       ReadFailed(failure) => io.report(2, "readtrim: {failure.cause}")
+      OutOfStep(place) => io.report(2, "readtrim: {system.unquoted_line(place.message())}")
+      GivenUp(_) => panic("a task only gives up after another has failed")
       io.Error(cause) => io.report(3, "readtrim: can't write the output: {cause}")
     }
   }
+}
+
+// Returns the totals, and how to print them.
+fn trim(options: Options, plan: Plan) -> (Totals, Text) {
+  settings = options.settings(options.adapter)
+  mates = options.mates else {
+    counts = runs.trim(options.file?.path(), settings, plan)
+    return (counts, counts.report())
+  }
+
+  mate_adapters = if options.mate_adapter.is_empty() {
+    options.adapter[..]
+  } else {
+    options.mate_adapter[..]
+  }
+
+  first = Input.open(:first, options.file?.path(), settings)
+  second = Input.open(:second, mates.path(), options.settings(mate_adapters))
+  (counts, pair_counts) = paired_runs.trim(first, second, plan)
+  (counts, "{counts.report()}\n{pair_counts.report()}")
 }

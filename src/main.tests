@@ -1,7 +1,7 @@
 // These tests run the real main on a simulated machine.
 import random
 import server/scenarios { CommandResult, run_command, start_command, write_file }
-import ./plain { report }
+import ./plain { pairs_report, report }
 import ./samples
 
 const sample = "@one\nCCTTCC\nAGATCG\n+\n#IIIII\n@IIIII\n@two\nAGATCG\n+\nIIIIII\n"
@@ -133,6 +133,14 @@ test "a wrong command line is refused" with scenarios {
       ("-m 0 in", "--min-length"),
       ("--min-overlap 0 in", "--min-overlap"),
       ("--max-read-bytes 0 in", "--max-read-bytes"),
+      ("-m 4 -A CTGTCT", "needs --mates"),
+      ("in --mates missing", "no such file"),
+      ("missing --mates in", "no such file"),
+      ("-A ACGU --mates in", "A, C, G and T"),
+      ("-A '' --mates in", "A, C, G and T"),
+      ("-a ACGTA -A ACGT -k 4 --mates in", "less than each adapter's length"),
+      ("--mates -", "can't both be standard input"),
+      ("- --mates -", "can't both be standard input"),
     ] {
       run = run_command(arguments)
       expect run.exit_code == 2 and run.stdout == "" and run.stderr.contains(complaint)
@@ -272,4 +280,86 @@ test "cores that finish in any order write a file's reads in order" (seed: u64) 
       expect run_command("{arguments_for(settings)} run") == expected
     })
   })
+}
+
+test "mates are trimmed by their own adapters, and written in turn" with scenarios {
+  with_tool(() => {
+    write_file(
+      "a.txt",
+      "@p/1\nCCTTCC\nAGATCG\n+\n#IIIII\n@IIIII\n@q 1:N\nTTTTTT\n+\nIIIIII\n"
+        + "@r\t1\nTTCTGTCT\n+\nIIIIIIII\n@s\nTT\n+\nII\n",
+    )
+    write_file(
+      "b.txt",
+      "@p/2\nGGAAGGCTGTCT\n+\nIIIIIIIIIIII\n@q 2:N\nAACTGTCT\n+\nIIIIIIII\n"
+        + "@r\t2\nGGAGATCG\n+\nIIIIIII#\n@s\nAAAA\n+\n####\n",
+    )
+    expect run_command("-a AGATCG -A CTGTCT -k 0 -m 4 a.txt --mates b.txt") == CommandResult {
+      stdout: "@p/1\nCTTCC\n+\nIIIII\n@p/2\nGGAAGG\n+\nIIIIII\n"
+        + "@r\t1\nTTCTGTCT\n+\nIIIIIIII\n@r\t2\nGGAGATC\n+\nIIIIIII\n",
+      stderr: report([8, 4, 4, 0, 3, 60, 26]) + pairs_report(4, 2, 1),
+    }
+  })
+}
+
+test "a run stops at a pair whose stems differ, even if its reads are too short" with scenarios {
+  with_tool(() => {
+    write_file("a.txt", "@p/1 x\nACGT\n+\nIIII\n@q/1\nAC\n+\nII\n@r/1\nCCCC\n+\nIIII\n")
+    mates = "@p y\nTTGG\n+\nIIII\n\n@q/3\nGT\n+\nII\n@r/2\nGGGG\n+\nIIII\n"
+    expect run_command("-m 4 a.txt --mates -", input: mates) == CommandResult {
+      exit_code: 2,
+      stdout: "@p/1 x\nACGT\n+\nIIII\n@p y\nTTGG\n+\nIIII\n",
+      stderr: "readtrim: out of step at pair 2: the names at line 5 and mates line 6 don't match\n",
+    }
+  })
+}
+
+test "a run stops at a read that has no mate, even a malformed one" with scenarios {
+  with_tool(() => {
+    write_file("a.txt", "@p\nACGT\n+\nIII\n@q\nCCCC\n+\nIIII\n")
+    write_file("b.txt", "@p\nTTGG\n+\nIIII\n@q\nGGGG\n+\nIIII\n@r\nAAAA\n+\nII")
+    expect run_command("-m 4 a.txt --mates b.txt") == CommandResult {
+      exit_code: 2,
+      stdout: "@q\nCCCC\n+\nIIII\n@q\nGGGG\n+\nIIII\n",
+      stderr: "readtrim: line 1: malformed read: {wrong_length}\n"
+        + "readtrim: out of step at pair 3: the read at mates line 9 has no mate\n",
+    }
+
+    expect run_command("-m 4 b.txt --mates a.txt") == CommandResult {
+      exit_code: 2,
+      stdout: "@q\nGGGG\n+\nIIII\n@q\nCCCC\n+\nIIII\n",
+      stderr: "readtrim: mates line 1: malformed read: {wrong_length}\n"
+        + "readtrim: out of step at pair 3: the read at line 9 has no mate\n",
+    }
+  })
+}
+
+fn run_on_one_core() -> u8 { run(Plan { core_count: 1, part_size: 400, overlap: 200 }) }
+
+fn run_on_two_cores() -> u8 { run(Plan { core_count: 2, part_size: 3000, overlap: 200 }) }
+
+// Checks a paired run against the plain version, with either input on standard input, or neither.
+fn expect_plain_pairs(seed: u64) {
+  var rng = random.new(seed)
+  settings = samples.drawn_settings(edit rng)
+  (first, second) = samples.drawn_pairs(edit rng, settings.wanted, 20)
+  made = plain.run_paired(first, settings, second, settings, false, false)
+  expected = CommandResult { exit_code: made.exit_code, stdout: made.stdout, stderr: made.stderr }
+  write_file("a", first)
+  write_file("b", second)
+  (inputs, input) =
+    [("a --mates b", ""), ("--mates b", first), ("a --mates -", second)][rng.below(3)]
+  expect run_command("{arguments_for(settings)} {inputs}", input: input) == expected
+}
+
+test "on three cores, a paired run gives what the plain version does" (seed: u64) with scenarios {
+  simulate(
+    only: [],
+    () => scenarios.run(run_in_small_parts, autostart: false, () => expect_plain_pairs(seed)),
+  )
+}
+
+test "on fewer cores, a paired run gives the same" (seed: u64) with scenarios {
+  scenarios.run(run_on_one_core, autostart: false, () => expect_plain_pairs(seed))
+  scenarios.run(run_on_two_cores, autostart: false, () => expect_plain_pairs(seed))
 }

@@ -15,11 +15,7 @@ pub data ReadFailed { cause: io.Error }
 pub fn trim(path: Path?, settings: Settings, plan: Plan) -> Totals {
   claim never uses Stdout except [write]
 
-  opened = (if path is some(name) { some(io.open(name)) } else { io.open_stdin() }) catch cause {
-    fail ReadFailed { cause }
-  }
-
-  file = take opened else return trim_in_order(io.stdin(), settings)
+  file = open(path) else return trim_in_order(io.stdin(), settings)
   before = file.stat() catch cause { fail ReadFailed { cause } }
   if before.kind is not :file { return trim_in_order(file.into_reader(), settings) }
 
@@ -37,8 +33,15 @@ pub fn trim(path: Path?, settings: Settings, plan: Plan) -> Totals {
   counts
 }
 
+// Returns none for a standard input that can only be read in order.
+pub fn open(path: Path?) -> io.File? {
+  (if path is some(name) { some(io.open(name)) } else { io.open_stdin() }) catch cause {
+    fail ReadFailed { cause }
+  }
+}
+
 // This is File.fail_if_changed, whose failures couldn't be told from the output's.
-fn fail_if_changed(file: io.File, before: io.Stat) {
+pub fn fail_if_changed(file: io.File, before: io.Stat) {
   now = file.stat() catch cause { fail ReadFailed { cause } }
   if now.size != before.size or now.modified != before.modified {
     fail ReadFailed { cause: file.error(:changed) }
@@ -123,7 +126,9 @@ fn write(results: Results) {
   claim if succeeds { io.printed() == results.output.bytes() }
 
   io.with_stdout(add => add(results.output.bytes()))
-  if not results.faults.is_empty() { write_stderr(results.faults.map(warning).join("\n")) }
+  if not results.faults.is_empty() {
+    write_stderr(results.faults.map(fault => warning("line", fault)).join("\n"))
+  }
 }
 
 // Adds a line break. Unlike io.print_error, it doesn't ignore a write that fails.
@@ -133,6 +138,6 @@ pub fn write_stderr(text: Str) {
   }
 }
 
-fn warning(fault: Fault) -> Text {
-  "readtrim: line {fault.line_number}: malformed read: {fault.problem.message}"
+pub fn warning(line_label: Str, fault: Fault) -> Text {
+  "readtrim: {line_label} {fault.line_number}: malformed read: {fault.problem.message}"
 }

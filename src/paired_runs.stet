@@ -1,0 +1,94 @@
+// Trims a paired run. Each input is read and trimmed in order by a task of its own, and a third
+// task pairs the reads and writes them. The three have a core each, if there are that many.
+import cores
+import io
+import tasks
+import ./listings { Listing }
+import ./pairs { Ending, PairCounts, PairResults, Pairer, Routing, Side }
+import ./parts { Plan }
+import ./runs { ReadFailed }
+import ./stream { Settings, Stream }
+import ./totals { Totals }
+import ./trays { Trays, TwoTrays }
+
+// `opened` is none for a standard input that can only be read in order.
+pub type Input { side: Side, settings: Settings, opened: (io.File, io.Stat)? }
+
+// Opens standard input if there's no path.
+pub fn Input.open(side: Side, path: Path?, settings: Settings) -> Input {
+  file = runs.open(path) else return Input { side, settings, opened: none }
+  before = file.stat() catch cause { fail ReadFailed { cause } }
+  Input { side, settings, opened: (file, before) }
+}
+
+fn Input.fail_if_changed(self) {
+  if @opened is some((file, before)) and before.kind is :file { runs.fail_if_changed(file, before) }
+}
+
+// Another task has failed, and the run fails for that task's reason.
+pub data GivenUp {}
+
+pub fn trim(first: Input, second: Input, plan: Plan) -> (Totals, PairCounts) {
+  with Trays = TwoTrays(plan.part_size) {
+    (_, finished) =
+      tasks.all(() => list_both(first, second, plan), () => pair_all(first, second, plan))
+    finished
+  }
+}
+
+fn list_both(first: Input, second: Input, plan: Plan) {
+  count = min(plan.core_count, 3)
+  cores.each(count, core => {
+    _ = tasks.all(
+      () => if core == count - 1 { list_all(first) },
+      () => if core == max(count - 2, 0) { list_all(second) },
+    )
+  })
+}
+
+fn list_all(input: Input) {
+  var reader = if input.opened is some((file, _)) { file.reader() } else { io.stdin() }
+  var trimming = Stream(input.settings)
+  loop {
+    available = reader.fill(trimming.wanted) catch cause {
+      // A Reader gives this reason both for a file that has become shorter and for a timeout.
+      if cause.reason is :busy { input.fail_if_changed() }
+      fail ReadFailed { cause }
+    }
+
+    var listing = trays.borrow(input.side) else return
+    reader.skip(trimming.list(reader.buffered(), available < trimming.wanted, edit listing))
+    has_ended = listing.final_totals is not none
+    Trays.put_back(input.side, listing)
+    if has_ended { return }
+  }
+}
+
+fn pair_all(first: Input, second: Input, plan: Plan) -> (Totals, PairCounts) {
+  var pairer = Pairer(Routing { has_mates_out: false, has_singles: false })
+  var firsts = Listing(plan.part_size), seconds = Listing(plan.part_size), results = PairResults {}
+  loop {
+    if firsts.needs_more() and not trays.refill(:first, edit firsts) { fail GivenUp {} }
+    if seconds.needs_more() and not trays.refill(:second, edit seconds) { fail GivenUp {} }
+    ending = pairer.pair_off(edit firsts, edit seconds, edit results)
+    write(results)
+    known = ending else continue
+
+    // A change may be just what put them out of step.
+    first.fail_if_changed()
+    second.fail_if_changed()
+    match known {
+      :finished(reads, counts) => return (reads, counts)
+      :out_of_step(place) => fail place
+    }
+  }
+}
+
+fn write(results: PairResults) {
+  if not results.stdout.bytes().is_empty() { io.write_stdout(results.stdout.bytes()) }
+  if not results.faults.is_empty() {
+    runs.write_stderr(
+      results.faults.map(((side, fault)) => runs.warning(side.line_label, fault)).join("\n")
+    )
+  }
+}
