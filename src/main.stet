@@ -25,10 +25,14 @@ data Options {
   max_read_bytes: parser.ByteLimit = 16_777_216,  // a read that takes more input is malformed
   mates: cli.FileOrDash?,  // the second read of each pair, in the same order as the first
   mate_adapter: List<adapters.Sequence>,  // an adapter to cut off second reads, in place of -a's
+  mates_out: cli.File?,  // write second reads here, and not after their mates
+  singles: cli.File?,  // keep a read here if its mate isn't kept
 }
   where (adapter + mate_adapter).all(sequence => mismatches < sequence.size),
     "--mismatches has to be less than each adapter's length",
     mates is not none or mate_adapter.is_empty(), "--mate-adapter needs --mates",
+    mates is not none or mates_out is none, "--mates-out needs --mates",
+    mates is not none or singles is none, "--singles needs --mates",
     mates is none or mates?.file() is not none or file?.file() is not none,
     "the first reads and --mates can't both be standard input"
 
@@ -74,7 +78,7 @@ fn run(plan: Plan) -> u8 {
     match e {
       ReadFailed(failure) => io.report(2, "readtrim: {failure.cause}")
       OutOfStep(place) => io.report(2, "readtrim: {system.unquoted_line(place.message())}")
-      GivenUp(_) => panic("a task only gives up after another has failed")
+      GivenUp(_) | cores.Interrupted(_) => panic("a task only gives up after another has failed")
       io.Error(cause) => io.report(3, "readtrim: can't write the output: {cause}")
     }
   }
@@ -96,6 +100,7 @@ fn trim(options: Options, plan: Plan) -> (Totals, Text) {
 
   first = Input.open(:first, options.file?.path(), settings)
   second = Input.open(:second, mates.path(), options.settings(mate_adapters))
-  (counts, pair_counts) = paired_runs.trim(first, second, plan)
+  (counts, pair_counts) =
+    paired_runs.trim(first, second, options.mates_out?.path(), options.singles?.path(), plan)
   (counts, "{counts.report()}\n{pair_counts.report()}")
 }

@@ -1,6 +1,6 @@
 // These tests run the real main on a simulated machine.
 import random
-import server/scenarios { CommandResult, run_command, start_command, write_file }
+import server/scenarios { CommandResult, read_file, run_command, start_command, write_file }
 import ./plain { pairs_report, report }
 import ./samples
 
@@ -134,6 +134,10 @@ test "a wrong command line is refused" with scenarios {
       ("--min-overlap 0 in", "--min-overlap"),
       ("--max-read-bytes 0 in", "--max-read-bytes"),
       ("-m 4 -A CTGTCT", "needs --mates"),
+      ("in --mates-out out", "needs --mates"),
+      ("in --singles out", "needs --mates"),
+      ("--mates in --mates-out -", "--mates-out"),
+      ("--mates in --singles=-", "--singles"),
       ("in --mates missing", "no such file"),
       ("missing --mates in", "no such file"),
       ("-A ACGU --mates in", "A, C, G and T"),
@@ -302,6 +306,57 @@ test "mates are trimmed by their own adapters, and written in turn" with scenari
   })
 }
 
+test "second reads and singles go to their own files" with scenarios {
+  with_tool(() => {
+    write_file(
+      "b.txt",
+      "@p 2\r\nAAGGAG\r\nATCG\r\n+\r\nIIIIII\r\nIIII\r\n@other\r\nCCXC\r\n+\r\nIIII\r\n"
+        + "@r 2\r\nTTTTT\r\n+\r\n#IIII\r\n@s 2\r\nGTGT\r\n+\r\n5III\r\n",
+    )
+    write_file("second.txt", "@old\n{"A".repeat(24)}\n+\n{"I".repeat(24)}\n")
+    expect run_command(
+      "-a AGATCG -k 0 -m 4 --mates b.txt --mates-out second.txt --singles singles.txt",
+      input: "@p 1\nCCTTAGATCG\n+\nIIIIIIIIII\n@q 1\nGGGG\n+\nIIII\n"
+        + "@r 1\nCC\n+\nII\n@s 1\nACAC\n+\n@III\n",
+    )
+      == CommandResult {
+        exit_code: 1,
+        stdout: "@p 1\nCCTT\n+\nIIII\n@s 1\nACAC\n+\n@III\n",
+        stderr: "readtrim: mates line 7: malformed read: it has a letter other than A, C, G, T or N\n"
+          + report([8, 6, 1, 1, 2, 39, 24])
+          + pairs_report(4, 2, 2),
+      }
+
+    expect read_file("second.txt") == "@p 2\nAAGG\n+\nIIII\n@s 2\nGTGT\n+\n5III\n"
+    expect read_file("singles.txt") == "@q 1\nGGGG\n+\nIIII\n@r 2\nTTTT\n+\nIIII\n"
+  })
+}
+
+test "a finished run creates or replaces its files, even with nothing to put in them"
+    with scenarios {
+  with_tool(() => {
+    write_file("empty", "")
+    expect run_command("--mates empty --mates-out new --singles in")
+      == CommandResult { stderr: report([0; 7]) + pairs_report(0, 0, 0) }
+    expect read_file("new") == "" and read_file("in") == ""
+  })
+}
+
+test "an output that can't be made fails the run with 3" with scenarios {
+  with_tool(() => {
+    for outputs in [
+      "--mates-out no/out --singles new",
+      "--mates-out new --singles no/out",
+      "--singles .",
+    ] {
+      run = run_command("-m 1 --mates in {outputs}", input: sample)
+      expect run.exit_code == 3 and run.stdout == "" and read_file("new") is none
+      expect run.stderr.starts_with("readtrim: can't write the output")
+        and run.stderr.count("\n") == 1
+    }
+  })
+}
+
 test "a run stops at a pair whose stems differ, even if its reads are too short" with scenarios {
   with_tool(() => {
     write_file("a.txt", "@p/1 x\nACGT\n+\nIIII\n@q/1\nAC\n+\nII\n@r/1\nCCCC\n+\nIIII\n")
@@ -343,13 +398,22 @@ fn expect_plain_pairs(seed: u64) {
   var rng = random.new(seed)
   settings = samples.drawn_settings(edit rng)
   (first, second) = samples.drawn_pairs(edit rng, settings.wanted, 20)
-  made = plain.run_paired(first, settings, second, settings, false, false)
+  (has_mates_out, has_singles) = (rng.below(2) == 0, rng.below(2) == 0)
+  made = plain.run_paired(first, settings, second, settings, has_mates_out, has_singles)
   expected = CommandResult { exit_code: made.exit_code, stdout: made.stdout, stderr: made.stderr }
   write_file("a", first)
   write_file("b", second)
+  write_file("seconds", "old")
   (inputs, input) =
     [("a --mates b", ""), ("--mates b", first), ("a --mates -", second)][rng.below(3)]
-  expect run_command("{arguments_for(settings)} {inputs}", input: input) == expected
+  var arguments = "{arguments_for(settings)} {inputs}"
+  if has_mates_out { arguments.add(" --mates-out seconds") }
+  if has_singles { arguments.add(" --singles singles") }
+  expect run_command(arguments, input: input) == expected
+
+  is_finished = made.exit_code < 2
+  expect read_file("seconds") == if has_mates_out and is_finished { made.mates_out } else { "old" }
+  expect read_file("singles") == if has_singles and is_finished { some(made.singles) } else { none }
 }
 
 test "on three cores, a paired run gives what the plain version does" (seed: u64) with scenarios {

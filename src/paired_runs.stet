@@ -3,6 +3,7 @@
 import cores
 import io
 import tasks
+import ./destinations { Destination }
 import ./listings { Listing }
 import ./pairs { Ending, PairCounts, PairResults, Pairer, Routing, Side }
 import ./parts { Plan }
@@ -28,11 +29,36 @@ fn Input.fail_if_changed(self) {
 // Another task has failed, and the run fails for that task's reason.
 pub data GivenUp {}
 
-pub fn trim(first: Input, second: Input, plan: Plan) -> (Totals, PairCounts) {
+pub fn trim(
+  first: Input,
+  second: Input,
+  mates_out: Path?,
+  singles: Path?,
+  plan: Plan,
+) -> (Totals, PairCounts) {
+  // One program may read both pipes, and open them in either order.
+  (to_mates, to_singles) =
+    tasks.all(() => Destination.open(mates_out), () => Destination.open(singles))
+  routing = Routing { has_mates_out: mates_out is not none, has_singles: singles is not none }
   with Trays = TwoTrays(plan.part_size) {
-    (_, finished) =
-      tasks.all(() => list_both(first, second, plan), () => pair_all(first, second, plan))
-    finished
+    (_, counts) = tasks.all(
+      () => list_both(first, second, plan),
+      () => {
+        var finished = (Totals(), PairCounts {})
+        to_mates.write(add_mates => to_singles.write(add_singles => {
+          finished = pair_all(
+            first,
+            second,
+            routing,
+            plan,
+            results => write(results, add_mates, add_singles),
+          )
+        }))
+
+        finished
+      },
+    )
+    counts
   }
 }
 
@@ -64,14 +90,20 @@ fn list_all(input: Input) {
   }
 }
 
-fn pair_all(first: Input, second: Input, plan: Plan) -> (Totals, PairCounts) {
-  var pairer = Pairer(Routing { has_mates_out: false, has_singles: false })
+fn pair_all<E>(
+  first: Input,
+  second: Input,
+  routing: Routing,
+  plan: Plan,
+  emit: fn(PairResults) fails E,
+) -> (Totals, PairCounts) {
+  var pairer = Pairer(routing)
   var firsts = Listing(plan.part_size), seconds = Listing(plan.part_size), results = PairResults {}
   loop {
     if firsts.needs_more() and not trays.refill(:first, edit firsts) { fail GivenUp {} }
     if seconds.needs_more() and not trays.refill(:second, edit seconds) { fail GivenUp {} }
     ending = pairer.pair_off(edit firsts, edit seconds, edit results)
-    write(results)
+    emit(results)
     known = ending else continue
 
     // A change may be just what put them out of step.
@@ -84,8 +116,13 @@ fn pair_all(first: Input, second: Input, plan: Plan) -> (Totals, PairCounts) {
   }
 }
 
-fn write(results: PairResults) {
-  if not results.stdout.bytes().is_empty() { io.write_stdout(results.stdout.bytes()) }
+fn write<E>(results: PairResults, add_mates: fn([u8]) fails E, add_singles: fn([u8]) fails E) {
+  // A tool that takes a read from each in turn would never drain just one of these.
+  _ = tasks.all(
+    () => if not results.mates_out.bytes().is_empty() { add_mates(results.mates_out.bytes()) },
+    () => if not results.stdout.bytes().is_empty() { io.write_stdout(results.stdout.bytes()) },
+  )
+  if not results.singles.bytes().is_empty() { add_singles(results.singles.bytes()) }
   if not results.faults.is_empty() {
     runs.write_stderr(
       results.faults.map(((side, fault)) => runs.warning(side.line_label, fault)).join("\n")
