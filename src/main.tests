@@ -389,6 +389,22 @@ test "a run stops at a read that has no mate, even a malformed one" with scenari
   })
 }
 
+test "a run that would use one file twice is refused, and writes nothing" with scenarios {
+  with_tool(() => {
+    write_file("b.txt", sample)
+    for (arguments, uses) in [
+      ("--mates b.txt --mates-out ./b.txt", "--mates and --mates-out"),
+      ("--mates ./in --mates-out new", "the input and --mates"),
+      ("--mates b.txt --mates-out new --singles in", "the input and --singles"),
+      ("--mates b.txt --mates-out new --singles ./new", "--mates-out and --singles"),
+    ] {
+      expect run_command("-m 4 in {arguments}")
+        == CommandResult { exit_code: 2, stderr: "readtrim: {uses} are the same file\n" }
+      expect read_file("in") == sample and read_file("b.txt") == sample and read_file("new") is none
+    }
+  })
+}
+
 fn run_on_one_core() -> u8 { run(Plan { core_count: 1, part_size: 400, overlap: 200 }) }
 
 fn run_on_two_cores() -> u8 { run(Plan { core_count: 2, part_size: 3000, overlap: 200 }) }

@@ -8,6 +8,7 @@ import ./listings { Listing }
 import ./pairs { Ending, PairCounts, PairResults, Pairer, Routing, Side }
 import ./parts { Plan }
 import ./runs { ReadFailed }
+import ./same_files
 import ./stream { Settings, Stream }
 import ./totals { Totals }
 import ./trays { Trays, TwoTrays }
@@ -36,6 +37,8 @@ pub fn trim(
   singles: Path?,
   plan: Plan,
 ) -> (Totals, PairCounts) {
+  same_files.fail_if_any(first.opened?.1, second.opened?.1, mates_out, singles)
+
   // One program may read both pipes, and open them in either order.
   (to_mates, to_singles) =
     tasks.all(() => Destination.open(mates_out), () => Destination.open(singles))

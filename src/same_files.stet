@@ -1,0 +1,59 @@
+// Refuses a paired run that would use one file for two things, under whatever names.
+import file_details
+import io
+import system { FileKind, FileName }
+import unix { FileInfo }
+
+// What the file was given as, each time.
+pub data SameFile { first: Text, second: Text }
+
+pub fn SameFile.message(self) -> Text { "{@first} and {@second} are the same file" }
+
+// A file that's there, or else a folder and the name that one would be created under.
+data Identity { kind: FileKind, device: Int, inode: Int, new_name: FileName? = none }
+
+// An input is none if it's a standard input that couldn't be opened as a file.
+pub fn fail_if_any(first: io.Stat?, second: io.Stat?, mates_out: Path?, singles: Path?) {
+  outputs = [("--mates-out", of_output(mates_out)), ("--singles", of_output(singles))]
+  all = [("the input", of_input(first)), ("--mates", of_input(second)), outputs[0], outputs[1]]
+  for at, (label, identity) in all {
+    if identity?.kind is not some(:file) { continue }
+    for (other_label, other) in all[at + 1..] {
+      if other == identity { fail SameFile { first: label, second: other_label } }
+    }
+  }
+
+  // The first reads would be lost when the file was replaced, or mixed with others in the pipe.
+  stdout = of_stream("/dev/stdout")
+  for (label, identity) in outputs {
+    if identity == stdout and identity?.kind is some(:file | :pipe) {
+      fail SameFile { first: "standard output", second: label }
+    }
+  }
+}
+
+fn of(found: io.Stat) -> Identity {
+  Identity { kind: found.kind, device: found.device, inode: found.inode }
+}
+
+// Standard input may be a file even then, if it was partly read already or is open for writing too.
+fn of_input(opened: io.Stat?) -> Identity? { opened.map(of) else of_stream("/dev/stdin") }
+
+// A stream works even if it can't be looked up by its path.
+fn of_stream(path: Path) -> Identity? {
+  (io.stat(path) catch _ { none }).map(of)
+}
+
+fn of_output(given: Path?) -> Identity? {
+  path = try given
+  if io.stat(path) is some(found) { return of(found) }
+
+  // Saving follows a link that leads nowhere yet.
+  target = file_details.resolve_link(path)
+  folder = match FileInfo.open_parent(target, :read) {
+    :ok(handle) => io.File.of(handle, path.display())
+    :failed(reason) => fail io.error(path, reason)
+  }
+
+  Identity { ..of(folder.stat()), kind: :file, new_name: target.name() }
+}
