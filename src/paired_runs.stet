@@ -79,18 +79,34 @@ fn list_all(input: Input) {
   var reader = if input.opened is some((file, _)) { file.reader() } else { io.stdin() }
   var trimming = Stream(input.settings)
   loop {
-    available = reader.fill(trimming.wanted) catch cause {
+    is_last = fill(edit reader, trimming.wanted) catch cause {
       // A Reader gives this reason both for a file that has become shorter and for a timeout.
       if cause.reason is :busy { input.fail_if_changed() }
       fail ReadFailed { cause }
     }
 
     var listing = trays.borrow(input.side) else return
-    reader.skip(trimming.list(reader.buffered(), available < trimming.wanted, edit listing))
+    reader.skip(trimming.list(reader.buffered(), is_last, edit listing))
     has_ended = listing.final_totals is not none
     Trays.put_back(input.side, listing)
     if has_ended { return }
   }
+}
+
+// Returns true if the input has ended. It doesn't insist on all that's wanted, which may go far
+// beyond a long read: a program that writes both pipes can't get there until that read is paired.
+fn fill(edit reader: io.Reader, wanted: Size) -> Bool {
+  needed = min(wanted, reader.buffered().size + 1)
+  if reader.fill(needed) < needed { return true }
+  if reader.buffered().size < wanted {
+    // Either reason may be the time limit's. If it isn't, the next wait fails too.
+    _ = tasks.limit_waits(10ms, () => reader.fill(wanted)) catch io.Error {
+      reason: :busy | :canceled,
+      ..,
+    } {}
+  }
+
+  false
 }
 
 fn pair_all<E>(

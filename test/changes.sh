@@ -46,3 +46,20 @@ for count in 800 20000; do
     cmp old out
   done
 done
+
+# A paired run says so too, though most of these changes also put it out of step.
+as_firsts() { "$PROGRAM" run --mates old --mates-out seconds; }
+as_mates() { "$PROGRAM" old --mates - --mates-out seconds < run; }
+
+reads 20000 C I > old
+reads 20000 T 5 | sed 's/^@r/@s/' > new
+touch_it() { touch run; }
+for way in as_firsts as_mates; do
+  for change in overwrite append shrink touch_it; do
+    run_during $way $change
+    if [ "$(cat code)" != 2 ] || ! grep -q "$changed" err || grep -q total err || [ -e seconds ]; then
+      echo "$way, $change: exited with $(cat code), and said: $(cat err)"
+      exit 1
+    fi
+  done
+done

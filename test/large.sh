@@ -54,3 +54,12 @@ expect_totals 2 1 0 1
 expect_totals 2 1 0 1
 yes "$(printf '@r\nACGT\n+')" | head -n 900000 | trim_damaged
 expect_totals 300001 1 0 300000
+
+# A pair of the largest reads, and then a pair of which one is too large.
+{ largest_read p1; largest_read p2; } > firsts
+{ largest_read p1; largest_read abc; } | "$PROGRAM" -a $adapter firsts --mates - --singles singles \
+  > out 2> err || [ $? = 1 ]
+trimmed_largest() { echo "@$1"; repeated C 8388591; printf '\n+\n'; repeated I 8388591; echo; }
+{ trimmed_largest p1; trimmed_largest p1; } | cmp - out
+trimmed_largest p2 | cmp - singles
+grep -q 'mates line 5: malformed read: it takes more than' err
