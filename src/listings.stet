@@ -24,6 +24,7 @@ pub type Listing {
   pub readonly stems: Output = Output(),
   pub readonly output: Output = Output(),
   pub readonly final_totals: Totals? = none,  // the whole input's, if it ends with these reads
+  scratch: Output = Output(),
 } where capacity >= 1, paired <= items.size
 
 pub fn Listing.new(capacity: Size) -> Listing { Listing { capacity } }
@@ -79,7 +80,11 @@ pub simd fn Listing.add_batch(
   edit trimming: Trimmer,
 ) {
   var start = @output.bytes().size
-  trimming.trim_batch(batch, text, edit @output)
+
+  // Another core had the output last. One large copy to it is much quicker than many small writes.
+  @scratch.clear()
+  trimming.trim_batch(batch, text, edit @scratch)
+  @output.add(@scratch.bytes())
   for index in 0..batch.count {
     name = batch.read_in(index, text).name
     letters_kept = trimming.letters_kept[index]

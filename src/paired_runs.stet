@@ -27,6 +27,9 @@ fn Input.fail_if_changed(self) {
   if @opened is some((file, before)) and before.kind is :file { runs.fail_if_changed(file, before) }
 }
 
+// Larger listings make for fewer writes, and let one pipe run further ahead of the other.
+const parts_per_listing = 4
+
 // Another task has failed, and the run fails for that task's reason.
 pub data GivenUp {}
 
@@ -43,7 +46,8 @@ pub fn trim(
   (to_mates, to_singles) =
     tasks.all(() => Destination.open(mates_out), () => Destination.open(singles))
   routing = Routing { has_mates_out: mates_out is not none, has_singles: singles is not none }
-  with Trays = TwoTrays(plan.part_size) {
+  capacity = parts_per_listing * plan.part_size
+  with Trays = TwoTrays(capacity) {
     (_, counts) = tasks.all(
       () => list_both(first, second, plan),
       () => {
@@ -53,7 +57,7 @@ pub fn trim(
             first,
             second,
             routing,
-            plan,
+            capacity,
             results => write(results, add_mates, add_singles),
           )
         }))
@@ -113,11 +117,11 @@ fn pair_all<E>(
   first: Input,
   second: Input,
   routing: Routing,
-  plan: Plan,
+  capacity: Size,
   emit: fn(PairResults) fails E,
 ) -> (Totals, PairCounts) {
   var pairer = Pairer(routing)
-  var firsts = Listing(plan.part_size), seconds = Listing(plan.part_size), results = PairResults {}
+  var firsts = Listing(capacity), seconds = Listing(capacity), results = PairResults {}
   loop {
     if firsts.needs_more() and not trays.refill(:first, edit firsts) { fail GivenUp {} }
     if seconds.needs_more() and not trays.refill(:second, edit seconds) { fail GivenUp {} }
