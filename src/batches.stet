@@ -1,7 +1,7 @@
 // The parser's fast path, which unwraps a run of ordinary reads side by side, so that they can be
 // searched together. It stops at anything unusual, and leaves that to records.stet.
 import masks
-import ./grammar
+import ./grammar { Counted }
 import ./layouts { Layout, block_at, max_letters, prefetch_distance }
 import ./reads { Original, Piece, Read }
 import ./wrappings { Wrapping }
@@ -73,11 +73,11 @@ simd fn Batch.gather_alike(edit self, text: [u8], start: Size, max_read_bytes: S
 
   stride = (size + 63) / 64 * 64
   max_heading_bytes = max_read_bytes - @layout.size
-  var at = start, count = @count, filled = @filled
+  var at = start, count = @count, filled = @filled, lines = @line_count
   while filled + stride <= max_letters {
     invariant at < text.size and text[at] == '@' and @holds(text[..at], count, max_read_bytes)
     invariant every index in 0..count { @places[index].end <= filled }
-    invariant grammar.line_count(text[..at]) == @line_count + (count - @count) * @layout.line_count
+    invariant grammar.line_count(text[..at]) == lines
 
     newline = find_newline(text, at) else break
     var heading_end = newline
@@ -93,7 +93,7 @@ simd fn Batch.gather_alike(edit self, text: [u8], start: Size, max_read_bytes: S
 
     @headings[count] = Piece { start: at, end: heading_end }
     @places[count] = Piece { start: filled, end: filled + size }
-    @lines_before[count] = @line_count + (count - @count) * @layout.line_count
+    @lines_before[count] = lines
 
     // The rest, up to `count`, only notes for the proof how this read was written.
     spec body = text[newline + 1..]
@@ -121,12 +121,12 @@ simd fn Batch.gather_alike(edit self, text: [u8], start: Size, max_read_bytes: S
     @run = proof_only(@run + [wrapping])
     count += 1
     filled += stride
+    lines += @layout.line_count
     at = newline + 1 + @layout.size
   }
 
   @letter_count += (count - @count) * size
-  @line_count += (count - @count) * @layout.line_count
-  (@count, @filled) = (count, filled)
+  (@count, @filled, @line_count) = (count, filled, lines)
   at
 }
 
@@ -171,6 +171,7 @@ pub spec fn Batch.holds(self, text: [u8], count: Int, limit: Int) -> Bool {
         and heading.start < heading.end <= text.size
         and text[heading.start] == '@'
         and place.end <= max_letters
+        and @lines_before[index] == grammar.line_count(wrappings.text_of(@run[..index]))
         and text[heading.start + 1..heading.end] == wrapping.original.name
         and @letters[place.start..place.end] == wrapping.original.letters
         and @marks[64 + place.start..64 + place.end] == wrapping.original.marks
@@ -216,6 +217,20 @@ pub spec fn Batch.originals(self, text: [u8], count: Int) -> [Original] {
   claim every index in 0..count { result[index] == @original(index, text) }
 
   if count <= 0 { [] } else { @originals(text, count - 1) + [@original(count - 1, text)] }
+}
+
+// The same, with their line numbers if the text begins at this one.
+pub spec fn Batch.numbered(self, text: [u8], count: Int, line_number: Int) -> [Counted] {
+  require count <= max_reads
+  decreases count
+  claim result.size == max(count, 0)
+  claim every index in 0..count {
+    result[index] == :well_formed(line_number + @lines_before[index], @original(index, text))
+  }
+
+  if count <= 0 { return [] }
+  last = Counted.well_formed(line_number + @lines_before[count - 1], @original(count - 1, text))
+  @numbered(text, count - 1, line_number) + [last]
 }
 
 // A piece of one of a batch's reads.

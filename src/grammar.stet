@@ -164,11 +164,34 @@ spec fn moved(line_number: Int?, lines: Int) -> Int? { (try line_number) + lines
 
 pub spec data Warning { line_number: Int, problem: Problem }
 
-// The well-formed reads and the malformed ones, each in order.
-pub spec data Found { reads: List<Original> = [], warnings: List<Warning> = [] }
+pub spec type Counted =
+  | well_formed(line_number: Int, Original)
+  | malformed(line_number: Int, Problem)
+
+// The well-formed reads, the malformed ones, and both kinds together, each in order.
+pub spec data Found {
+  reads: List<Original> = [],
+  warnings: List<Warning> = [],
+  counted: List<Counted> = [],
+}
 
 pub spec fn Found.plus(self, more: Found) -> Found {
-  Found { reads: @reads + more.reads, warnings: @warnings + more.warnings }
+  Found {
+    reads: @reads + more.reads,
+    warnings: @warnings + more.warnings,
+    counted: @counted + more.counted,
+  }
+}
+
+pub spec fn one_read(line_number: Int, original: Original) -> Found {
+  Found { reads: [original], counted: [:well_formed(line_number, original)] }
+}
+
+pub spec fn one_warning(line_number: Int, problem: Problem) -> Found {
+  Found {
+    warnings: [Warning { line_number, problem }],
+    counted: [:malformed(line_number, problem)],
+  }
 }
 
 // What's found in the first `size` bytes of a text, and the state after them.
@@ -211,11 +234,15 @@ pub spec fn judged(record: Framing, lines: Int, state: State, limit: Int) -> Ste
   if not are_marks(record.marks) { return given_up(:bad_mark, record, state) }
 
   found = if not are_letters(record.letters) {
-    warned(:bad_letter, state)
+    one_warning(state.line_number, :bad_letter)
   } else if state.doubtful_line == state.line_number {
-    warned(:doubtful_name, state)
+    one_warning(state.line_number, :doubtful_name)
   } else {
-    Found { reads: [Original { name: record.name, letters: record.letters, marks: record.marks }] }
+    one_read(state.line_number, Original {
+      name: record.name,
+      letters: record.letters,
+      marks: record.marks,
+    })
   }
 
   Step { size: record.end, state: State { line_number: state.line_number + lines }, found }
@@ -227,11 +254,11 @@ spec fn given_up(problem: Problem, record: Framing, state: State) -> Step {
   if not is_new { return Step { size: 0, state: skipping } }
 
   doubtful_line = moved(record.doubtful_line, state.line_number)
-  Step { size: 0, state: State { ..skipping, doubtful_line }, found: warned(problem, state) }
-}
-
-spec fn warned(problem: Problem, state: State) -> Found {
-  Found { warnings: [Warning { line_number: state.line_number, problem }] }
+  Step {
+    size: 0,
+    state: State { ..skipping, doubtful_line },
+    found: one_warning(state.line_number, problem),
+  }
 }
 
 spec fn Found.total(self) -> Int { @reads.size + @warnings.size }

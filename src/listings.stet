@@ -79,6 +79,8 @@ pub simd fn Listing.add_batch(
   text: [u8],
   edit trimming: Trimmer,
 ) {
+  proved require batch.is_from(text)
+
   var start = @output.bytes().size
 
   // Another core had the output last. One large copy to it is much quicker than many small writes.

@@ -1,5 +1,5 @@
 // All that a run has to produce: the rules of rules.stet, applied to the reads of grammar.stet.
-import ./grammar { Found, State, Warning }
+import ./grammar { Counted, Found, State, Warning }
 import ./reads { Original }
 import ./rules { Rules }
 import ./totals { Counts }

@@ -1,9 +1,10 @@
 // Splits a stream into reads, and finds its place again after a malformed one.
 import ./batches { Batch }
-import ./grammar { Found, State, Warning }
+import ./grammar { Found, State }
 import ./reads { Original }
 import ./records { Damage, Lines, Problem, Unwrapped }
 import ./windows { Point, Window }
+import ./wrappings
 
 // The most input that one read may take, with its name, its line breaks and the blank lines after
 // it.
@@ -46,11 +47,18 @@ pub spec fn Parser.point(self, at: Int) -> Point { Point { at, state: @place.sta
 // What the entry that was just returned stands for.
 pub spec fn Parser.found(self, entry: Entry?) -> Found {
   match entry {
-    some(:batch(_, text)) => Found { reads: @batch.originals(text, @batch.count) }
-    some(:well_formed(_, name)) if @record.letters.size == @record.marks.size => {
-      Found { reads: [Original { name, letters: @record.letters, marks: @record.marks }] }
+    some(:batch(line_number, text)) => Found {
+      reads: @batch.originals(text, @batch.count),
+      counted: @batch.numbered(text, @batch.count, line_number),
     }
-    some(:malformed(line_number, problem)) => Found { warnings: [Warning { line_number, problem }] }
+    some(:well_formed(line_number, name)) if @record.letters.size == @record.marks.size => {
+      grammar.one_read(line_number, Original {
+        name,
+        letters: @record.letters,
+        marks: @record.marks,
+      })
+    }
+    some(:malformed(line_number, problem)) => grammar.one_warning(line_number, problem)
     else => Found {}
   }
 }
@@ -93,6 +101,8 @@ pub fn Parser.next(edit self, window: [u8], edit at: Size, is_last: Bool) -> Ent
       proof windows.leads_over_run(seen, at, @place.line_number, @batch.run)
       prove @batch.originals(text.first_items(gathered + 64), @batch.count)
         == @batch.run.map(wrapping => wrapping.original)
+      prove @batch.numbered(text.first_items(gathered + 64), @batch.count, line_number)
+        == wrappings.numbered(@batch.run, line_number)
       @place.line_number += @batch.line_count
       at += gathered
       return :batch(line_number, text[..gathered + 64])

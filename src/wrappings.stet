@@ -1,6 +1,6 @@
 // Well-formed reads come back just as they were, however they're wrapped and whatever their marks
 // look like. This describes them as their writer would, and so it's a check on grammar.stet.
-import ./grammar { Found, Framing, State, Step, Taken, is_break }
+import ./grammar { Counted, Found, Framing, State, Step, Taken, is_break }
 import ./reads { Original }
 
 part proofs/wrappings
@@ -51,10 +51,26 @@ pub spec fn text_of(run: [Wrapping]) -> [u8] {
   if run.is_empty() { [] } else { run[0].text() + text_of(run[1..]) }
 }
 
+// The run's reads, each with the line that it begins on.
+pub spec fn numbered(run: [Wrapping], line_number: Int) -> [Counted] {
+  claim result.size == run.size
+  claim every index, wrapping in run {
+    result[index]
+      == :well_formed(line_number + grammar.line_count(text_of(run[..index])), wrapping.original)
+  }
+
+  first = run.first() else return []
+  [Counted.well_formed(line_number, first.original)]
+    + numbered(run[1..], line_number + grammar.line_count(first.text()))
+}
+
 pub proof fn reads_come_back(run: [Wrapping], line_number: Int, limit: Size) {
   require every wrapping in run { wrapping.is_well_formed() and wrapping.text().size <= limit }
-  claim grammar.parsed(text_of(run), State { line_number }, limit)
-    == Found { reads: run.map(wrapping => wrapping.original), warnings: [] }
+  claim grammar.parsed(text_of(run), State { line_number }, limit) == Found {
+    reads: run.map(wrapping => wrapping.original),
+    warnings: [],
+    counted: numbered(run, line_number),
+  }
 
   if run.is_empty() { return }
   read_comes_back(run[0], text_of(run), State { line_number }, limit)

@@ -25,14 +25,24 @@ spec fn renumbered(warnings: [Warning], lines: Int) -> [Warning] {
   warnings.map(warning => Warning { ..warning, line_number: warning.line_number + lines })
 }
 
+spec fn moved(counted: Counted, lines: Int) -> Counted {
+  match counted {
+    :well_formed(line_number, original) => :well_formed(line_number + lines, original)
+    :malformed(line_number, problem) => :malformed(line_number + lines, problem)
+  }
+}
+
 pub proof fn only_numbers_differ(text: [u8], state: State, lines: Int, limit: Size) {
   later = state.later(lines)
   found = grammar.parsed(text, state, limit)
 
   decreases 2 * text.size + Int(not state.is_skipping_line)
 
-  claim grammar.parsed(text, later, limit)
-    == Found { ..found, warnings: renumbered(found.warnings, lines) }
+  claim grammar.parsed(text, later, limit) == Found {
+    ..found,
+    warnings: renumbered(found.warnings, lines),
+    counted: found.counted.map(each => moved(each, lines)),
+  }
 
   unfold grammar.parsed(text, state, limit)
   unfold grammar.parsed(text, later, limit)

@@ -92,14 +92,21 @@ pub proof fn leads_over_run(window: Window, at: Int, line_number: Int, run: [Wra
 
   decreases run.size
 
-  claim window.leads(from, Found { reads: run.map(wrapping => wrapping.original) }, to)
+  claim window.leads(
+    from,
+    Found {
+      reads: run.map(wrapping => wrapping.original),
+      counted: wrappings.numbered(run, line_number),
+    },
+    to,
+  )
 
   if run.is_empty() { return }
   first = run[0].text()
   step = grammar.Step {
     size: first.size,
     state: State { line_number: line_number + line_count(first) },
-    found: Found { reads: [run[0].original] },
+    found: grammar.one_read(line_number, run[0].original),
   }
 
   middle = Point { at: at + first.size, state: step.state }
@@ -112,7 +119,11 @@ pub proof fn leads_over_run(window: Window, at: Int, line_number: Int, run: [Wra
   }
 
   leads_over_run(window, middle.at, step.state.line_number, run[1..])
-  rest = Found { reads: run[1..].map(wrapping => wrapping.original) }
+  rest = Found {
+    reads: run[1..].map(wrapping => wrapping.original),
+    counted: wrappings.numbered(run[1..], step.state.line_number),
+  }
+
   leads_on(window, from, step.found, middle, rest, to)
 }
 

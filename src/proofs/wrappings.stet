@@ -13,7 +13,7 @@ pub proof fn read_comes_back(wrapping: Wrapping, text: [u8], state: State, limit
   claim grammar.first_step(text, state, limit) == Step {
     size,
     state: State { line_number: state.line_number + grammar.line_count(wrapping.text()) },
-    found: Found { reads: [wrapping.original] },
+    found: grammar.one_read(state.line_number, wrapping.original),
   }
 
   prove text[0] == '@'
