@@ -1,8 +1,10 @@
 // The reads of one input of a paired run, trimmed as if it were alone, and waiting for their mates.
 import ./batches { Batch }
 import ./outputs { Output }
-import ./reads { Piece, Read }
+import ./pairings { Listed }
+import ./reads { Original, Piece, Read }
 import ./records { Problem }
+import ./rules { Rules }
 import ./totals { Totals }
 import ./trimmer { Trimmer }
 
@@ -26,6 +28,33 @@ pub type Listing {
   pub readonly final_totals: Totals? = none,  // the whole input's, if it ends with these reads
   scratch: Output = Output(),
 } where capacity >= 1, paired <= items.size
+  claim every item in @items { item.fits(@stems.bytes(), @output.bytes()) }
+
+spec fn Item.fits(self, stems: [u8], output: [u8]) -> Bool {
+  @stem.end <= stems.size and @text.end <= output.size
+}
+
+spec fn Item.listed(self, stems: [u8], output: [u8]) -> Listed {
+  if not @fits(stems, output) { return Listed { line_number: @line_number } }
+  Listed {
+    line_number: @line_number,
+    problem: @problem,
+    stem: stems[@stem.start..@stem.end],
+    text: output[@text.start..@text.end],
+    letters_kept: @letters_kept,
+  }
+}
+
+pub spec fn Listing.listed(self) -> [Listed] {
+  @items.map(item => item.listed(@stems.bytes(), @output.bytes()))
+}
+
+// It has these reads after those that it had, and is otherwise the same.
+pub spec fn Listing.adds(self, before: Listing, more: [Listed]) -> Bool {
+  @listed() == before.listed() + more
+    and @paired == before.paired
+    and @final_totals == before.final_totals
+}
 
 pub fn Listing.new(capacity: Size) -> Listing { Listing { capacity } }
 
@@ -62,10 +91,18 @@ pub fn Listing.clear(edit self) {
 pub fn Listing.end(edit self, final_totals: Totals) { @final_totals = final_totals }
 
 pub fn Listing.add_malformed(edit self, line_number: Int, problem: Problem) {
+  claim @adds(old self, [Listed { line_number, problem }])
+
   @items.push(Item { line_number, problem })
 }
 
 pub fn Listing.add_read(edit self, line_number: Int, given: Read, edit trimming: Trimmer) {
+  spec followed = (old trimming).rules()
+  claim @adds(old self, [pairings.listed(:well_formed(line_number, given.original()), followed)])
+  claim trimming.rules() == followed
+  claim trimming.totals.counts()
+    == (old trimming).totals.counts().plus(followed.counts_for(given.original()))
+
   start = @output.bytes().size
   letters_kept = trimming.trim(given, edit @output)?.size() else 0
   @add_item(line_number, given.name, Piece { start, end: @output.bytes().size }, letters_kept)
@@ -79,7 +116,13 @@ pub simd fn Listing.add_batch(
   text: [u8],
   edit trimming: Trimmer,
 ) {
+  spec followed = (old trimming).rules()
+  spec due = pairings.all_listed(batch.numbered(text, batch.count, line_number), followed)
   proved require batch.is_from(text)
+  claim @adds(old self, due)
+  claim trimming.rules() == followed
+  claim trimming.totals.counts()
+    == (old trimming).totals.counts().plus(followed.counts(batch.originals(text, batch.count)))
 
   var start = @output.bytes().size
 
@@ -88,6 +131,15 @@ pub simd fn Listing.add_batch(
   trimming.trim_batch(batch, text, edit @scratch)
   @output.add(@scratch.bytes())
   for index in 0..batch.count {
+    invariant @adds(old self, due[..index])
+    invariant start
+      == (old @output).bytes().size + followed.output(batch.originals(text, index)).size
+    invariant @output.bytes()
+      == (old @output).bytes() + followed.output(batch.originals(text, batch.count))
+    invariant every item in @items { item.fits(@stems.bytes(), @output.bytes()) }
+
+    proof size_of_output(followed, batch.original(index, text))
+    proof output_grows(followed, batch, text, index + 1, batch.count)
     name = batch.read_in(index, text).name
     letters_kept = trimming.letters_kept[index]
 
@@ -105,6 +157,17 @@ inline fn Listing.add_item(
   text: Piece,
   letters_kept: Size,
 ) {
+  proved require text.end <= @output.bytes().size
+  claim @output.bytes() == (old @output).bytes()
+  claim @adds(old self, [
+    Listed {
+      line_number,
+      stem: pairings.stem(name),
+      text: @output.bytes()[text.start..text.end],
+      letters_kept,
+    },
+  ])
+
   start = @stems.bytes().size
   @stems.add(stem_of(name))
   stem = Piece { start, end: @stems.bytes().size }
@@ -114,6 +177,25 @@ inline fn Listing.add_item(
 const blank = ascii_set(" \t")
 
 inline fn stem_of(name: [u8]) -> [u8] {
+  claim result == pairings.stem(name)
+
   word = name[..name.find_in(blank) else name.size]
   if word is [.., '/', '1' | '2'] { word[..word.size - 2] } else { word }
+}
+
+proof fn size_of_output(followed: Rules, original: Original) {
+  require followed.min_length >= 1
+
+  letters = followed.counts_for(original).letters_out
+  claim followed.output_for(original).size
+    == if letters > 0 { original.name.size + 2 * letters + 6 } else { 0 }
+}
+
+proof fn output_grows(followed: Rules, batch: Batch, text: [u8], few: Int, more: Int) {
+  require 0 <= few <= more <= batch.count
+  decreases more
+  claim followed.output(batch.originals(text, few))
+    .is_prefix_of(followed.output(batch.originals(text, more)))
+
+  if few < more { output_grows(followed, batch, text, few, more - 1) }
 }

@@ -4,6 +4,7 @@ import ./grammar { Found, State, Warning }
 import ./listings { Listing }
 import ./outcomes { Outcome, outcome_of }
 import ./outputs { Output }
+import ./pairings { Listed }
 import ./parser { ByteLimit, Parser, Place }
 import ./quality { Quality }
 import ./records { Problem }
@@ -69,6 +70,12 @@ pub type Stream {
 
 pub spec fn Stream.outcome(self, rest: [u8]) -> Outcome {
   Progress { place: @parser.place, totals: @trimmer.totals }.outcome(@settings, rest)
+}
+
+// The reads that are still to be listed, if `rest` is all of the input that's left.
+pub spec fn Stream.listed(self, rest: [u8]) -> [Listed] {
+  found = grammar.parsed(rest, @parser.place.state(), @settings.max_read_bytes)
+  pairings.all_listed(found.counted, @settings.rules())
 }
 
 pub spec fn Stream.is_new(self) -> Bool {
@@ -142,9 +149,39 @@ pub fn Stream.feed(edit self, window: [u8], is_last: Bool, edit results: Results
 
 // Is to a paired run what `feed` is to any other, but adds to what the listing has already.
 pub fn Stream.list(edit self, window: [u8], is_last: Bool, edit listing: Listing) -> Size {
+  spec seen = Window { bytes: window, is_last, limit: old @settings.max_read_bytes }
+  claim result <= window.size and listing.paired == old listing.paired
+  claim listing.is_full() or window.size - result < @wanted
+
+  // The listing ends just where the input does.
+  claim if is_last and not listing.is_full() {
+    result == window.size and listing.final_totals == @totals()
+  } else {
+    listing.final_totals == old listing.final_totals
+  }
+
+  // The reads and the totals are just what's due for the bytes that it has finished with.
+  claim every input: List<u8> {
+    if seen.begins(input) {
+      (old listing).listed() + (old self).listed(input)
+          == listing.listed() + @listed(input[result..])
+        and (old self).outcome(input).counts == @outcome(input[result..]).counts
+    }
+  }
+
   var used: Size = 0
+  spec start = @parser.point(0)
+  spec var found = Found {}
   while not listing.is_full() {
+    invariant @parser.max_read_bytes == seen.limit and @trimmer.rules() == @settings.rules()
+    invariant seen.leads(start, found, @parser.point(used))
+    invariant listing.adds(old listing, pairings.all_listed(found.counted, @settings.rules()))
+    invariant @trimmer.totals.counts()
+      == (old @trimmer.totals).counts().plus(outcome_of(found, @settings.rules()).counts)
+
     entry = @parser.next(window, edit used, is_last) else break
+    proof outcomes.adds_up(found, @parser.found(entry), @settings.rules())
+    spec found = found.plus(@parser.found(entry))
     match entry {
       :batch(line_number, text) =>
         listing.add_batch(line_number, @parser.batch, text, edit @trimmer)
@@ -156,6 +193,13 @@ pub fn Stream.list(edit self, window: [u8], is_last: Bool, edit listing: Listing
         listing.add_malformed(line_number, problem)
       }
     }
+  }
+
+  prove every rest: Found {
+    outcome_of(found.plus(rest), @settings.rules())
+      == outcome_of(found, @settings.rules()).plus(outcome_of(rest, @settings.rules()))
+  } by {
+    outcomes.adds_up(found, rest, @settings.rules())
   }
 
   if is_last and not listing.is_full() { listing.end(@totals()) }

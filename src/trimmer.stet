@@ -53,6 +53,8 @@ pub fn Trimmer.trim(edit self, given: Read, edit output: Output) -> Piece? {
   claim output.bytes() == (old output).bytes() + @rules().output_for(given.original())
   claim @totals.counts() == (old @totals).counts().plus(@rules().counts_for(given.original()))
 
+  claim (result?.size() else 0) == @rules().counts_for(given.original()).letters_out
+
   // All that's ever written is an unbroken piece of the read, and it's long enough.
   claim if result is some(kept) {
     kept.end <= given.letters.size
@@ -87,6 +89,9 @@ pub simd fn Trimmer.trim_batch(edit self, batch: Batch, text: [u8], edit output:
   claim @totals.counts() == (old @totals).counts().plus(@rules().counts(originals))
   claim @totals.reads == old @totals.reads + batch.count
   claim @totals.malformed == old @totals.malformed
+  claim every index in 0..batch.count {
+    @letters_kept[index] == @rules().counts_for(batch.original(index, text)).letters_out
+  }
 
   places = batch.places[..batch.count]
   @matcher.earliest_matches(batch.letters, places, edit @cuts[..batch.count])
@@ -102,6 +107,10 @@ pub simd fn Trimmer.trim_batch(edit self, batch: Batch, text: [u8], edit output:
       with_adapter,
       letters_in: batch.places[..index].sum(each => each.end - each.start),
       letters_out,
+    }
+
+    invariant every done in 0..index {
+      @letters_kept[done] == followed.counts_for(batch.original(done, text)).letters_out
     }
 
     cut = @cuts[index]
