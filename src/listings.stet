@@ -15,7 +15,7 @@ pub data Item {
   stem: Piece = Piece { start: 0, end: 0 },
   text: Piece = Piece { start: 0, end: 0 },
   letters_kept: Size = 0,  // 0 if it's malformed or too short
-}
+} where problem is none or letters_kept == 0
 
 const item_bytes = 64
 
@@ -48,6 +48,9 @@ spec fn Item.listed(self, stems: [u8], output: [u8]) -> Listed {
 pub spec fn Listing.listed(self) -> [Listed] {
   @items.map(item => item.listed(@stems.bytes(), @output.bytes()))
 }
+
+// The reads that aren't paired yet.
+pub spec fn Listing.waiting(self) -> [Listed] { @listed()[@paired..] }
 
 // It has these reads after those that it had, and is otherwise the same.
 pub spec fn Listing.adds(self, before: Listing, more: [Listed]) -> Bool {
