@@ -395,6 +395,7 @@ test "a run that would use one file twice is refused, and writes nothing" with s
     for (arguments, uses) in [
       ("--mates b.txt --mates-out ./b.txt", "--mates and --mates-out"),
       ("--mates ./in --mates-out new", "the input and --mates"),
+      ("--mates ./in --mates-out no/out", "the input and --mates"),
       ("--mates b.txt --mates-out new --singles in", "the input and --singles"),
       ("--mates b.txt --mates-out new --singles ./new", "--mates-out and --singles"),
     ] {

@@ -52,6 +52,7 @@ fn of_output(given: Path?) -> Identity? {
   target = file_details.resolve_link(path)
   folder = match FileInfo.open_parent(target, :read) {
     :ok(handle) => io.File.of(handle, path.display())
+    :failed(:missing) => return none  // Nothing can be created there.
     :failed(reason) => fail io.error(path, reason)
   }
 
