@@ -1,5 +1,6 @@
 #!/bin/sh
-# Prints readtrim's peak memory on the inputs that need the most, from a file and from a pipe.
+# Prints readtrim's peak memory on the inputs that need the most, from a file and from a pipe,
+# and then paired with themselves.
 #
 # usage: sh bench/memory.sh PROGRAM     (needs GNU time)
 set -eu
@@ -19,11 +20,13 @@ endless_line() { echo @huge; repeated A 200000000; echo; }
 all_of_them() { growing_reads; largest_reads; endless_line; long_read_then_faults; }
 
 peak() {
-  env time -q -f '%M KB' -o "$folder/peak" "$program" -a AGATCGGAAGAGC > /dev/null 2>&1 || [ $? = 1 ]
+  env time -q -f '%M KB' -o "$folder/peak" "$program" -a AGATCGGAAGAGC "$@" > /dev/null 2>&1 || [ $? = 1 ]
   cat "$folder/peak"
 }
 
 for input in faults long_read_then_faults largest_reads growing_reads endless_line all_of_them; do
   $input > "$folder/run"
   echo "$input: file $(peak < "$folder/run"), pipe $(cat "$folder/run" | peak)"
+  echo "  paired: $(cat "$folder/run" | peak --mates "$folder/run" --singles /dev/null)," \
+    "apart: $(cat "$folder/run" | peak --mates "$folder/run" --mates-out /dev/null)"
 done

@@ -444,3 +444,28 @@ test "on fewer cores, a paired run gives the same" (seed: u64) with scenarios {
   scenarios.run(run_on_one_core, autostart: false, () => expect_plain_pairs(seed))
   scenarios.run(run_on_two_cores, autostart: false, () => expect_plain_pairs(seed))
 }
+
+test "on a failing disk, a paired run is right or says that it failed" with scenarios {
+  settings = Settings { wanted: [], min_quality: 0, min_length: 2, max_read_bytes: 1000 }
+  first = "@p/1\nAC\n+\nII\n@q/1\nG\n+\nI\n".repeat(30)
+  second = "@p/2\nTT\n+\nII\n@q/2\nCC\n+\nII\n".repeat(30)
+  made = plain.run_paired(first, settings, second, settings, true, true)
+  arguments = "{arguments_for(settings)} a --mates b --mates-out seconds --singles singles"
+  files: [(Str, [u8]); 3] = [("a", first), ("b", second), ("seconds", "old")]
+  scenarios.run(run_in_small_parts, autostart: false, files: files, () => {
+    var run = CommandResult {}
+    simulate(only: [:error], () => { run = run_command(arguments) })
+    (seconds, singles) = (read_file("seconds"), read_file("singles"))
+    if run.exit_code == 0 {
+      expect run == CommandResult { stdout: made.stdout, stderr: made.stderr }
+      expect seconds == made.mates_out and singles == made.singles
+    } else {
+      expect run.stderr.count("\n") == 1 and made.stdout.starts_with(run.stdout)
+      expect run.exit_code == if run.stderr.contains("can't write the output") { 3 } else { 2 }
+
+      // Only a failure to write can come after a file has been replaced.
+      expect seconds == "old" or (run.exit_code == 3 and seconds == made.mates_out)
+      expect singles is none or (run.exit_code == 3 and singles == made.singles)
+    }
+  })
+}

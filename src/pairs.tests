@@ -1,4 +1,5 @@
 import random
+import tasks
 import ./plain { PairedRun }
 import ./samples
 import ./stream { Settings, Stream }
@@ -88,4 +89,41 @@ test "every kind of read meets every other, and the end of the input" {
         == plain.run_paired(first, settings, second, settings, has_mates_out, has_singles)
     }
   }
+}
+
+// Pairs an input with itself, and keeps none of what's written.
+fn pair_count(input: [u8], settings: Settings) -> Int {
+  var pairer = Pairer(Routing { has_mates_out: false, has_singles: true }), results = PairResults {}
+  var streams = [Stream(settings), Stream(settings)], used = [0, 0]
+  var both = [Listing(16_384), Listing(16_384)]
+  loop {
+    for side in 0..2 {
+      if not both[side].needs_more() { continue }
+      both[side].clear()
+      used[side] += streams[side].list(input[used[side]..], true, edit both[side])
+    }
+
+    ending = pairer.pair_off(edit both[0], edit both[1], edit results)
+    if ending is some(:finished(_, counts)) { return counts.pairs }
+    expect ending is none
+  }
+}
+
+test "memory depends on the limit for one read, and not on the inputs" {
+  set_time_limit(120s)
+  limit = 1 << 16
+  settings = Settings { wanted: [], min_quality: 0, min_length: 1, max_read_bytes: limit }
+  repeated = each(
+    "@r\nA\n",
+    "@r\n+\n",
+    "@r\nACGTACGT\n+\nIIIIIIII\n",
+    "@{"n".repeat(30_000)}\n+\n",
+    "@long\n{"A".repeat(30_000)}\n+\n{"I".repeat(30_000)}\n",
+  )
+  count = (32 * limit).ceil_div(repeated.size)
+  input = repeated.repeat(count)
+  expect tasks.isolated(
+    limits: tasks.Limits { memory: 16 * limit },
+    () => pair_count(input, settings),
+  ) == count
 }
