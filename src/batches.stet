@@ -110,7 +110,6 @@ simd fn Batch.gather_alike(edit self, text: [u8], start: Size, max_read_bytes: S
     }
 
     proof {
-      unfold @layout.holds(body, @letters[filled..], @marks[64 + filled..])
       end = newline + 1 + @layout.size
       prove wrapping.is_well_formed()
       prove text[..end] == text[..at] + text[at..newline] + ['\n'] + body[..@layout.size]

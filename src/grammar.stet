@@ -271,8 +271,6 @@ pub proof fn doubt_changes_no_total(text: [u8], state: State, limit: Size) {
 
   claim parsed(text, state, limit).total() == parsed(text, trusting, limit).total()
 
-  unfold parsed(text, state, limit)
-  unfold parsed(text, trusting, limit)
   if text.is_empty() { return }
   step = first_step(text, state, limit)
   doubt_changes_no_total(text[step.size..], step.state, limit)

@@ -117,9 +117,7 @@ pub simd fn Trimmer.trim_batch(edit self, batch: Batch, text: [u8], edit output:
     piece = reliable_piece_in(batch, place.start, cut, @min_quality)
 
     // Whether a read is kept is hard to predict, so it's listed anyway, and may be overwritten.
-    spec listed = @pieces[..kept]
     @pieces[kept] = Kept { index: u8(index), start: piece.start, size: piece.size() }
-    prove @pieces[..kept] == listed and @pieces[..kept + 1] == listed + [@pieces[kept]]
     proof piece_follows_rules(followed, batch, text, cut, @pieces[kept])
     is_kept = piece.size() >= @min_length
     kept += Int(is_kept)
