@@ -5,7 +5,7 @@ import io
 import tasks
 import ./destinations { Destination }
 import ./listings { Listing }
-import ./pairs { Ending, PairCounts, PairResults, Pairer, Routing, Side }
+import ./pairs { PairCounts, PairResults, Pairer, Routing, Side }
 import ./parts { Plan }
 import ./runs { ReadFailed }
 import ./same_files
@@ -73,17 +73,22 @@ fn list_both(first: Input, second: Input, plan: Plan) {
   count = min(plan.core_count, 3)
   cores.each(count, core => {
     _ = tasks.all(
-      () => if core == count - 1 { list_all(first) },
-      () => if core == max(count - 2, 0) { list_all(second) },
+      () => if core == count - 1 { list_all(first, plan) },
+      () => if core == max(count - 2, 0) { list_all(second, plan) },
     )
   })
 }
 
-fn list_all(input: Input) {
+fn list_all(input: Input, plan: Plan) {
   var reader = if input.opened is some((file, _)) { file.reader() } else { io.stdin() }
   var trimming = Stream(input.settings)
+  is_file = input.opened?.1.kind is some(:file)
   loop {
-    is_last = fill(edit reader, trimming.wanted) catch cause {
+    is_last = (if is_file {
+      fill(edit reader, max(trimming.wanted, plan.part_size))
+    } else {
+      fill_from_pipe(edit reader, trimming.wanted)
+    }) catch cause {
       // A Reader gives this reason both for a file that has become shorter and for a timeout.
       if cause.reason is :busy { input.fail_if_changed() }
       fail ReadFailed { cause }
@@ -97,11 +102,13 @@ fn list_all(input: Input) {
   }
 }
 
-// Returns true if the input has ended. It doesn't insist on all that's wanted, which may go far
-// beyond a long read: a program that writes both pipes can't get there until that read is paired.
-fn fill(edit reader: io.Reader, wanted: Size) -> Bool {
-  needed = min(wanted, reader.buffered().size + 1)
-  if reader.fill(needed) < needed { return true }
+// Returns true if the input has ended.
+fn fill(edit reader: io.Reader, wanted: Size) -> Bool { reader.fill(wanted) < wanted }
+
+// Doesn't insist on all that's wanted, which may go far beyond a long read. A program that writes
+// both pipes can't get there until that read is paired.
+fn fill_from_pipe(edit reader: io.Reader, wanted: Size) -> Bool {
+  if fill(edit reader, min(wanted, reader.buffered().size + 1)) { return true }
   if reader.buffered().size < wanted {
     // Either reason may be the time limit's. If it isn't, the next wait fails too.
     _ = tasks.limit_waits(10ms, () => reader.fill(wanted)) catch io.Error {
