@@ -23,7 +23,7 @@ None.
 - Such a line counts as a new read only if it has `@` and a name, and either DNA letters on the next line or as many marks as letters. So in a damaged stretch the number of malformed reads is a best guess, most of all if its lines are only a few characters long.
 - A stray line after a read's marks makes that read malformed, even if the line is really the next read's name without its `@`. The two then count as one.
 - `--max-read-bytes` counts a read's name, its line breaks and the blank lines after it. Whether a read is within it can therefore depend on its wrapping.
-- Each core holds under 1 MB of a file's input and output, and only one read that's larger is held at a time.
+- Without `--mates`, each core holds under 1 MB of a file's input and output, and only one read that's larger is held at a time. A paired run holds about 2 MB of each input's trimmed reads, or a few reads if they're larger.
 - A read with no letters is well-formed, and is dropped.
 - Names, and the case of letters, are written as they came. A CR at either end of a line is ignored.
 - Adapters are looked for only as they're given, and not as their reverse complements. A whole adapter matches even if it's shorter than `--min-overlap`.
@@ -35,4 +35,5 @@ None.
 - If standard output's reader goes away, a paired run exits with 3. Any other run ends quietly with 141.
 - `--mates-out` and `--singles` are refused with `same file` if they're the file or pipe that standard output goes to, since first reads would be lost or mixed with others. Both may be a device such as /dev/null.
 - An output file is written under a hidden name beside it, and renamed just before the totals are printed. It isn't synced. A run that's killed can leave the hidden file until the next one, and a run that exits with 3 may have replaced either file.
+- A regular file can't be an output by way of /dev/fd or /dev/stderr, since it couldn't be replaced. That exits with 3.
 - An output that's a pipe gets its reads as the run goes, even if the run then exits with 2.

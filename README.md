@@ -23,8 +23,12 @@ Cuts leftover adapters and unreliable ends off DNA reads. It streams a file or s
 | `-q`, `--min-quality` | 20 | Letters below this quality are unreliable |
 | `-m`, `--min-length` | 20 | A read that's left with fewer letters is dropped |
 | `--max-read-bytes` | 16777216 | A read that takes more input than this is malformed |
+| `--mates` | none | A file with the second read of each pair (see "Paired runs"). The next three need it |
+| `-A`, `--mate-adapter` | those of `-a` | Like `-a`, for second reads, which are then searched for these alone |
+| `--mates-out` | standard output | A file for the second reads of the pairs that are kept |
+| `--singles` | none | A file for reads that are kept without their mates |
 
-It exits with 0 if all went well, 1 if it finished but met malformed reads, 2 for a wrong option, unreadable input or a file that changed while it was read, and 3 if it couldn't write its reads, warnings or totals.
+It exits with 0 if all went well, 1 if it finished but met malformed reads, 2 for a wrong option, unreadable input, a file that changed while it was read or is used twice, or inputs that are out of step, and 3 if it couldn't write its reads, warnings or totals.
 
 ## The format
 Each read has four parts:
@@ -47,6 +51,19 @@ When a read loses its name line, the marks before it can look like its name. So 
 2. Unreliable letters are cut off both ends of what's left, up to the first reliable one.
 3. The read is kept if it's still long enough.
 
+## Paired runs
+    $ tmp/readtrim -a AGATCG -A CTGTCT a.txt --mates b.txt --mates-out b.trimmed --singles singles.txt > a.trimmed
+
+The usual input has the first reads, and `--mates` has the second. Either may be a pipe, and one of them may be standard input (`-`). Each is parsed and trimmed as it would be alone, and the nth reads counted in the two, malformed or not, are the nth pair.
+- If both are well-formed and long enough, the first goes to standard output. The second follows it there, or goes to `--mates-out`.
+- If only one is, it's a single. It goes to `--singles` and counts as kept, or without that option it's dropped.
+
+Every output is in the order of the pairs, and so are the warnings. One about a second read says `mates line 5`. The seven totals cover both inputs, and are followed by `pairs`, `pairs_kept` and `singles`, which counts singles whether they're written or not.
+
+**Out of step.** A read's stem is its name up to the first space or tab, less one final `/1` or `/2`. The inputs are out of step if both reads of a pair are well-formed, even if too short, and their stems differ, or if one input has a read left when the other ends. The run then says `out of step at pair N` with the reads' line numbers, prints no totals, and exits with 2. Standard output and the warnings have just what the earlier pairs gave.
+
+**Files.** `--mates-out` and `--singles` may be named pipes, but not `-`. A finished run creates or replaces their files, even with nothing to put in them, and a run that exits with 2 leaves them as they were. If any two of the inputs and those outputs are one regular file, or would create one, the run says `same file` and exits with 2 before it writes anything.
+
 ## Limits
 **Some damage goes unnoticed.** The format has no stated length or checksum, so damage can leave exactly the text of a well-formed read, which is then trimmed and written. The rates are for random marks, wrapped at 60.
 - A letter, a mark or a name is changed into another valid one.
@@ -60,6 +77,12 @@ When a read loses its name line, the marks before it can look like its name. So 
 
 **A read over `--max-read-bytes` is damage,** and isn't skipped by its length. So if its marks are wrapped to look like whole reads, those are written. With a limit that's shorter than the names, many reads aren't counted at all.
 
+**Damage can put a paired run out of step,** and no way back is guessed. A read that has lost its name, for one, is often counted with the read before it, so its input is then a read short. The run stops at the first pair whose stems differ, which can be some way after the damage. Mates are checked only by their stems, so inputs whose reads share a stem can slip unnoticed.
+
+**Two pipes have to move together.** One program may write both inputs, if it's never more than about 1 MB ahead in either. One may read both standard output and `--mates-out`, if it opens both first, and takes reads from each in turn, no more at a time than a pipe holds. Otherwise it and the run can wait for each other forever.
+
+**Two new outputs whose names differ only in case** aren't known to be the same file on a disk that ignores case.
+
 ## Speed
 - A file is trimmed on all cores, 256 KB at a time, and written in order (src/parts.stet). Set `STET_CORES` to use fewer. Input from a pipe is trimmed on one, and so is the rest of a part after 4,096 malformed reads.
 - Evenly wrapped reads of up to 4,096 letters are checked, searched and written in batches (src/batches.stet). Any others are taken one at a time.
@@ -69,12 +92,24 @@ These times are for 16 million reads of 150 letters (5.7 GB, from bench/make_run
 
 | Run | Time | Memory |
 |-|-|-|
-| Wrapped at 60, to /dev/null | 0.48 s | 5.6 MB |
-| Unwrapped, to /dev/null | 0.43 s | 5.6 MB |
-| Wrapped, on one core, to /dev/null | 1.4 s | 2.9 MB |
+| Wrapped at 60, to /dev/null | 0.48 s | 6.0 MB |
+| Unwrapped, to /dev/null | 0.43 s | 6.0 MB |
+| Wrapped, on one core, to /dev/null | 1.4 s | 3.3 MB |
 | Wrapped, to a pipe or a file, which then sets the pace | 1.3 to 2.7 s | |
 
 Reads at and over the default limit took up to 60 MB, and up to 72 MB when mixed with millions of malformed ones (bench/memory.sh).
+
+A paired run uses up to three cores: one to read and trim each input in order, and one to pair the reads and write them (src/paired_runs.stet). These times are for as many reads, wrapped at 60, as 8 million pairs. The mates were the same reads under other names.
+
+| Paired run | Time | Memory |
+|-|-|-|
+| From files, to /dev/null | 1.4 s | 13 MB |
+| The same on one core | 2.9 s | 10 MB |
+| From pipes, to /dev/null | 2.4 s | 13 MB |
+| From files, to one file or two, which then set the pace | 1.9 to 2.3 s | 15 MB |
+| From files, to two pipes | 3.7 s | 16 MB |
+
+With reads at and over the default limit in both inputs, a paired run took up to 221 MB.
 
 ## What's proved
 Two files define the right answer for any input: src/grammar.stet says which reads it holds, damaged or not, and src/rules.stet says what becomes of each. The code is proved to give that answer, in batches or one read at a time:
@@ -91,7 +126,13 @@ How far the proofs go depends on how the input is read:
 - **In order** (a pipe, or a file of up to 256 KB), they run from the input to the bytes on standard output and the final counts.
 - **In parts,** each part is proved right for its stretch of the file. The joiner is proved to pass on the same answer as reading in order, wherever the parts begin and in whatever order it gets them. The code around those two, which reads the file, runs the cores and prints what the joiner passes on, is only tested.
 
-Of memory, it's proved that the parser never waits for more than `--max-read-bytes` and one byte, that the joiner's window is no larger than that or one part, and that no set of results has more than 4,096 warnings.
+For a paired run, src/pairings.stet says what's right, and each of its two steps is proved:
+- **Trimming.** Each input's reads are listed once and in order, malformed or not, with the right line numbers and stems. Each is trimmed, and the input's totals are counted, just as if it were alone.
+- **Pairing.** The two lists are taken in step. Each output gets just the reads that are due to it, and the warnings and all ten totals are right. So as many first reads as second reads are passed on as pairs, the nth of each are mates with one stem, and with `--singles` the outputs come to just as many bytes as the good reads. No pair that's out of step is passed on. Inputs are only called out of step if they are, with the right pair and lines, and only called finished if both have ended.
+
+The code around those two, which reads the inputs, hands the lists from core to core and writes the outputs, is only tested.
+
+Of memory, it's proved that the parser never waits for more than `--max-read-bytes` and one byte, that the joiner's window is no larger than that or one part, and that no set of results has more than 4,096 warnings, unless the run is paired.
 
 All of this is about runs that finish, with no failure to read or write, on input that doesn't change meanwhile. Indexes and sums that aren't proved safe are checked at run time.
 
@@ -101,7 +142,10 @@ All of this is about runs that finish, with no failure to read or write, on inpu
 - That a run fails if its file changes meanwhile, and says so, even if the file shrank.
 - That a file gives the same on any number of cores as a pipe does.
 - That memory as a whole doesn't grow with the input. With a limit of 512 KB for a read, hostile inputs of 4 MB are trimmed in parts within 2 MB, on one core and without printing.
+- That a paired run's memory doesn't grow with its inputs. With a limit of 64 KB for a read, hostile inputs of 2 MB are trimmed and paired within 1 MB, on one core and without printing.
+- That a paired run gives the same on any number of cores, and doesn't get stuck when one program writes or reads two of its pipes.
+- That a file which is used twice is refused, and that output files are replaced by a finished run and left alone by one that exits with 2, even on a failing disk.
 - That ordinary reads take the fast paths: batches are gathered, the sieve rules out most starts, and each part is used in its turn.
-- The whole command, against a plain version (src/plain.tests) on generated runs with damage, and on a million reads and the largest read.
+- The whole command, against a plain version (src/plain.tests) on generated runs with damage, paired or not, and on a million reads and the largest read.
 
 Speed, and the memory of the built program, were measured by hand.
