@@ -79,7 +79,7 @@ Every output is in the order of the pairs, and so are the warnings. One about a 
 
 **Damage can put a paired run out of step,** and no way back is guessed. A read that has lost its name, for one, is often counted with the read before it, so its input is then a read short. The run stops at the first pair whose stems differ, which can be some way after the damage. Mates are checked only by their stems, so inputs whose reads share a stem can slip unnoticed.
 
-**Two pipes have to move together.** One program may write both inputs, if it's never more than about 1 MB ahead in either. One may read both standard output and `--mates-out`, if it opens both first, and takes reads from each in turn, no more at a time than a pipe holds. Otherwise it and the run can wait for each other forever.
+**Two pipes have to move together.** One program may write both inputs, if it's never more than about 1 MB ahead in either, or less with very short reads. One may read both standard output and `--mates-out`, if it opens both first, and takes reads from each in turn, no more at a time than a pipe holds. Otherwise it and the run can wait for each other forever.
 
 **Two new outputs whose names differ only in case** aren't known to be the same file on a disk that ignores case.
 
