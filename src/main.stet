@@ -80,7 +80,7 @@ fn run(plan: Plan) -> u8 {
       ReadFailed(failure) => io.report(2, "readtrim: {failure.cause}")
       OutOfStep(place) => io.report(2, "readtrim: {system.unquoted_line(place.message())}")
       SameFile(clash) => io.report(2, "readtrim: {system.unquoted_line(clash.message())}")
-      GivenUp(_) | cores.Interrupted(_) => panic("a task only gives up after another has failed")
+      GivenUp(_) => panic("a task only gives up after another has failed")
       io.Error(cause) => io.report(3, "readtrim: can't write the output: {cause}")
     }
   }

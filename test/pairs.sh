@@ -37,6 +37,11 @@ BEGIN {
 }
 END
 awk -v firsts=a -v seconds=b -f make.awk
+
+# Each of these reads is larger than a pipe holds, so neither output can be written all at once.
+head -c 3000000 /dev/zero | tr '\0' C > letters
+for n in 1 2; do printf '@p%s\n%s\n+\n%s\n' $n "$(cat letters)" "$(cat letters)"; done > long_a
+tr C G < long_a > long_b
 mkfifo pipe_a pipe_b pipe_1 pipe_2 pipe_singles
 
 expect_exit 1 trim a --mates b --singles singles > out
@@ -64,12 +69,19 @@ for cores in 1 2 7; do
   wait $!
   paste want_1 want_2 | cmp - out
 
-  # It may open them in either order.
-  timeout 60 sh -c 'exec 3< pipe_singles 4< pipe_2; cat <&3 > singles & cat <&4 > seconds; wait' &
-  expect_exit 1 trim a --mates b --mates-out pipe_2 --singles pipe_singles > out
+  timeout 60 paste pipe_1 pipe_2 > out &
+  expect_exit 0 trim long_a --mates long_b --mates-out pipe_2 > pipe_1
   wait $!
-  cmp want_2 seconds
-  cmp want_singles singles
+  paste long_a long_b | cmp - out
+
+  # It may open them in either order.
+  for opening in '3< pipe_singles 4< pipe_2' '4< pipe_2 3< pipe_singles'; do
+    timeout 60 sh -c "exec $opening; cat <&3 > singles & cat <&4 > seconds; wait" &
+    expect_exit 1 trim a --mates b --mates-out pipe_2 --singles pipe_singles > out
+    wait $!
+    cmp want_2 seconds
+    cmp want_singles singles
+  done
 
   # A run that's out of step doesn't wait for the rest of a pipe.
   exec 3<> pipe_b
