@@ -107,7 +107,7 @@ A paired run uses up to three cores: one to read and trim each input in order, a
 | The same on one core | 2.9 s | 10 MB |
 | From pipes, to /dev/null | 2.4 s | 13 MB |
 | From files, to one file or two, which then set the pace | 1.9 to 2.3 s | 15 MB |
-| From files, to two pipes | 3.7 s | 16 MB |
+| From files, to two pipes | 2.8 s | 15 MB |
 
 With reads at and over the default limit in both inputs, a paired run took up to 221 MB.
 
