@@ -1,12 +1,12 @@
 # Notes
 
 ## Open questions about the spec
-None.
+- Should an adapter that begins in the letters that `--cut-front` takes off still count? The ticket doesn't say. By rule 3 it does, so the read is dropped and is in `with_adapter`. Searching only what's left would write the rest of that adapter as if it were the sample's. But a primer or a barcode that itself matches an adapter loses its reads, as it does without the option.
 
 ## Rules that must always hold
 1. Every read that's written has exactly as many marks as letters.
 2. Every read that's written is an unbroken piece of its original, and each letter keeps its own mark.
-3. A read is cut at the earliest adapter match within the mismatch allowance.
+3. A read is cut at the earliest adapter match within the mismatch allowance, even one that begins in the letters that `--cut-front` takes off.
 4. Kept, dropped and malformed reads add up to the total.
 5. Well-formed reads give the same result however they're wrapped, even if their marks look like the start of a read.
 6. Memory depends on the limit for one read and the number of cores, and never on the size of the input.
@@ -16,7 +16,9 @@ None.
 10. Mates stay together: the nth first read and the nth second read written as pairs come from one pair of the input, and have the same stem. A finished run writes as many of each.
 11. Rules 1 to 9 hold for a paired run too, and for each of its inputs.
 12. A run that exits with 2 leaves the files of `--mates-out` and `--singles` as they were.
-13. A run without `--mates` gives just what it gave before there were paired runs, as fast.
+13. A run without `--mates` or `--cut-front` gives just what it gave before there were paired runs, as fast.
+14. None of a read's first N letters is ever written, to any output. N is `--cut-front`, or for a second read `--mate-cut-front` if that's given, and counts from the read's first letter as it came.
+15. A run without those two options gives just what it gave before they were added, as fast.
 
 ## Other rules
 - A read whose only fault is a bad letter, or a name that may be marks, is skipped by its length. After any other fault, each line after its first is tried as the start of a read.
@@ -28,6 +30,7 @@ None.
 - Names, and the case of letters, are written as they came. A CR at either end of a line is ignored.
 - Adapters are looked for only as they're given, and not as their reverse complements. A whole adapter matches even if it's shorter than `--min-overlap`.
 - `with_adapter` and `letters_in` cover kept and dropped reads, but not malformed ones.
+- `--cut-front` and `--mate-cut-front`, like `--min-length`, refuse a number of 2^63 or more as out of range.
 - A file has changed if its size or its modification time has, even by `touch`. Renaming or removing it is harmless. Standard input isn't checked if it's a pipe, was partly read already, or is open for writing too.
 - After a failure to read or write, no totals are printed, and the output is incomplete.
 - A single that's dropped for want of `--singles` counts as dropped, and isn't in `letters_out`.
