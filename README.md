@@ -17,9 +17,10 @@ Cuts leftover adapters and unreliable ends off DNA reads. It streams a file or s
 
 | Option | Default | Meaning |
 |-|-|-|
-| `-a`, `--adapter` | none | An adapter of any length, made of A, C, G and T. Repeat it for more. With none, only unreliable ends are cut |
+| `-a`, `--adapter` | none | An adapter of any length, made of A, C, G and T. Repeat it for more. With none, no adapter is looked for |
 | `-k`, `--mismatches` | 1 | How many of a whole adapter's letters may differ. It's less than the adapter's length, and at most 255 |
 | `--min-overlap` | 3 | The shortest part of an adapter to cut off a read's end |
+| `-u`, `--cut-front` | 0 | How many letters to take off the front of every read, with their marks, as for a primer or a barcode |
 | `-q`, `--min-quality` | 20 | Letters below this quality are unreliable |
 | `-m`, `--min-length` | 20 | A read that's left with fewer letters is dropped |
 | `--max-read-bytes` | 16777216 | A read that takes more input than this is malformed |
@@ -48,8 +49,9 @@ When a read loses its name line, the marks before it can look like its name. So 
 
 ## Trimming
 1. The read is cut at the earliest position where any adapter matches, and the rest is thrown away. A match may have wrong letters, but not missing or extra ones. An N counts as wrong. An adapter that runs off the read's end gets its share of the allowance, rounded down: with `-k 2`, half of it may have one mismatch.
-2. Unreliable letters are cut off both ends of what's left, up to the first reliable one.
-3. The read is kept if it's still long enough.
+2. The first `--cut-front` letters are taken off, counting from the read's first letter as it came, whatever their marks. Step 1 searches those letters too, so an adapter that begins in them leaves nothing. A fault in them still makes the read malformed, and they count in `letters_in`.
+3. Unreliable letters are cut off both ends of what's left, up to the first reliable one.
+4. The read is kept if it's still long enough.
 
 ## Paired runs
     $ tmp/readtrim -a AGATCG -A CTGTCT a.txt --mates b.txt --mates-out b.trimmed --singles singles.txt > a.trimmed

@@ -21,6 +21,7 @@ data Options {
   adapter: List<adapters.Sequence>,  // an adapter to cut off, with all that follows it
   mismatches: u8 = 1,  // how many of a whole adapter's letters may differ
   min_overlap: trimmer.Length = 3,  // the shortest part of an adapter to cut off a read's end
+  cut_front: trimmer.LetterCount = 0,  // take this many letters off the front of every read
   min_quality: quality.Quality = 20,  // cut letters below this quality off both ends
   min_length: trimmer.Length = 20,  // drop a read that's left with fewer letters
   max_read_bytes: parser.ByteLimit = 16_777_216,  // a read that takes more input is malformed
@@ -41,6 +42,7 @@ Options is cli.Cli {
   file as "FILE",
   adapter as "-a --adapter LETTERS",
   mismatches as "-k --mismatches",
+  cut_front as "-u --cut-front",
   min_quality as "-q --min-quality",
   min_length as "-m --min-length",
   mate_adapter as "-A --mate-adapter LETTERS"
@@ -54,6 +56,7 @@ fn Options.settings(self, sequences: [adapters.Sequence]) -> Settings {
       mismatches: @mismatches,
       min_overlap: min(@min_overlap, sequence.size),
     }),
+    cut_front: @cut_front,
     min_quality: @min_quality,
     min_length: @min_length,
     max_read_bytes: @max_read_bytes,

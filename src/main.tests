@@ -121,6 +121,50 @@ test "a read whose name can't be the marks before it is written" with scenarios 
   })
 }
 
+test "the front is taken off as well as an adapter" with scenarios {
+  input = "@one\nTTTCCTTCCAGATCGTT\n+\nABCDEFGHIIIIIIIII\n@two\nGGGcattAGA\n+\nIII5678III\n"
+  with_tool(() => {
+    expect run_command("-a AGATCG -k 0 -u 3 -m 4", input: input) == CommandResult {
+      stdout: "@one\nCCTTCC\n+\nDEFGHI\n@two\ncatt\n+\n5678\n",
+      stderr: report([2, 2, 0, 0, 2, 27, 10]),
+    }
+  })
+}
+
+test "the front counts from the first letter, whatever the wrapping and the marks" with scenarios {
+  with_tool(() => {
+    write_file(
+      "reads.txt",
+      "@poor front\nACGT\nACGT\nAC\n+\n##II\n@ABC\nDE\n"
+        + "@poor next\nTTTT\nTGGC\nATCA\n+\nIIII\nI#4A\n#CD#\n@short\nACGT\nACGT\n+\nIIII\nIIII\n",
+    )
+    expect run_command("--cut-front 5 -m 4 reads.txt") == CommandResult {
+      stdout: "@poor front\nCGTAC\n+\nABCDE\n@poor next\nCATC\n+\nA#CD\n",
+      stderr: report([3, 2, 1, 0, 0, 30, 9]),
+    }
+  })
+}
+
+test "a read that's all front is dropped, and a fault there is still a fault" with scenarios {
+  input = "@under\nACG\n+\nIII\n@exact\nACGT\n+\nIIII\n@over\nACGTC\n+\nIIIIA\n"
+    + "@bad\nAXGTCCCC\n+\nIIIIIIII\n"
+  with_tool(() => {
+    expect run_command("-u 4 -m 1", input: input) == CommandResult {
+      exit_code: 1,
+      stdout: "@over\nC\n+\nA\n",
+      stderr: "readtrim: line 13: malformed read: it has a letter other than A, C, G, T or N\n"
+        + report([4, 1, 2, 1, 0, 12, 1]),
+    }
+  })
+}
+
+test "the front may be far longer than any read" with scenarios {
+  with_tool(() => {
+    expect run_command("-a AGATCG -m 1 -u {Int.max_value()}", input: sample.repeat(10))
+      == CommandResult { stderr: report([20, 0, 20, 0, 20, 180, 0]) }
+  })
+}
+
 test "a wrong command line is refused" with scenarios {
   with_tool(() => {
     for (arguments, complaint) in [
@@ -133,6 +177,10 @@ test "a wrong command line is refused" with scenarios {
       ("-m 0 in", "--min-length"),
       ("--min-overlap 0 in", "--min-overlap"),
       ("--max-read-bytes 0 in", "--max-read-bytes"),
+      ("-u -1 in", "--cut-front"),
+      ("-u 1.5 in", "--cut-front"),
+      ("-u six in", "--cut-front"),
+      ("-u '' in", "--cut-front"),
       ("-m 4 -A CTGTCT", "needs --mates"),
       ("in --mates-out out", "needs --mates"),
       ("in --singles out", "needs --mates"),
@@ -161,10 +209,18 @@ test "a reader that goes away ends the tool with 141" with scenarios {
 }
 
 // A model of the trimming rules in README.md, which calls none of the program's code.
-data Model { adapter: Text, mismatches: Int, min_overlap: Int, min_quality: Int, min_length: Int }
+data Model {
+  adapter: Text,
+  mismatches: Int,
+  min_overlap: Int,
+  cut_front: Int,
+  min_quality: Int,
+  min_length: Int,
+}
 
 fn Model.arguments(self) -> Text {
   "-a {@adapter} -k {@mismatches} --min-overlap {@min_overlap} -q {@min_quality} -m {@min_length}"
+    + " -u {@cut_front}"
 }
 
 fn Model.cut(self, letters: Str) -> Int {
@@ -185,7 +241,9 @@ fn Model.run(self, batch: [(Text, Text)]) -> CommandResult {
     with_adapter += Int(cut < letters.size)
     letters_in += letters.size
 
-    reliable = List.filled_by(cut, at => at).filter(at => Int(marks[at]) - 33 >= @min_quality)
+    reliable = List
+      .filled_by(cut, at => at)
+      .filter(at => at >= @cut_front and Int(marks[at]) - 33 >= @min_quality)
     first = reliable.first() else continue
     end = reliable[reliable.size - 1] + 1
     if end - first < @min_length { continue }
@@ -212,6 +270,7 @@ test "the whole command agrees with the model" (seed: u64) with scenarios {
     adapter: drawn(edit rng, "ACGT", 6 + rng.below(6)),
     mismatches: rng.below(5),
     min_overlap: 1 + rng.below(6),
+    cut_front: samples.drawn_cut_front(edit rng),
     min_quality: rng.below(42),
     min_length: 1 + rng.below(12),
   }
@@ -233,6 +292,7 @@ test "the whole command agrees with the model" (seed: u64) with scenarios {
 fn arguments_for(settings: Settings) -> Text {
   var text = "-q {settings.min_quality} -m {settings.min_length} "
   text.add("--max-read-bytes {settings.max_read_bytes}")
+  if settings.cut_front > 0 { text.add(" -u {settings.cut_front}") }
   if settings.wanted.first() is some(first) {
     text.add(" -k {first.mismatches} --min-overlap {first.min_overlap}")
   }

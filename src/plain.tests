@@ -137,8 +137,13 @@ fn trimmed(found: Found, settings: Settings) -> Trimmed {
       dropped = Trimmed { line_number, stem: stem(name) }
       cut = adapters.plain_earliest_match(settings.wanted, letters)
       lowest = settings.min_quality + 33
-      first = marks[..cut].find_where(mark => Int(mark) >= lowest) else return dropped
-      last = marks[..cut].find_last_where(mark => Int(mark) >= lowest) else return dropped
+      var reliable = List<Int>()
+      for at in settings.cut_front..cut {
+        if Int(marks[at]) >= lowest { reliable.push(at) }
+      }
+
+      first = reliable.first() else return dropped
+      last = reliable.last() else return dropped
       if last + 1 - first < settings.min_length { return dropped }
       text =
         concat(["@", name, "\n", letters[first..last + 1], "\n+\n", marks[first..last + 1], "\n"])

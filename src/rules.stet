@@ -4,18 +4,26 @@ import ./quality
 import ./reads { Original }
 import ./totals { Counts }
 
-pub spec data Rules { wanted: List<Adapter>, min_quality: Int, min_length: Int }
+pub spec data Rules { wanted: List<Adapter>, cut_front: Int, min_quality: Int, min_length: Int }
+  where cut_front >= 0
 
 pub spec fn Rules.cut(self, original: Original) -> Int {
   adapters.earliest_match(@wanted, original.letters)
 }
 
+// How many of the letters before the cut are taken off the front, whatever their marks.
+pub spec fn Rules.front(self, original: Original) -> Int { min(@cut_front, @cut(original)) }
+
+spec fn Rules.marks_left(self, original: Original) -> [u8] {
+  original.marks[@front(original)..@cut(original)]
+}
+
 pub spec fn Rules.start(self, original: Original) -> Int {
-  quality.reliable_start(original.marks[..@cut(original)], @min_quality)
+  @front(original) + quality.reliable_start(@marks_left(original), @min_quality)
 }
 
 pub spec fn Rules.end(self, original: Original) -> Int {
-  quality.reliable_end(original.marks[..@cut(original)], @min_quality)
+  @front(original) + quality.reliable_end(@marks_left(original), @min_quality)
 }
 
 pub spec fn Rules.keeps(self, original: Original) -> Bool {
@@ -74,9 +82,10 @@ pub proof fn no_adapter_is_left(followed: Rules, original: Original, adapter: Ad
 }
 
 // Good letters aren't thrown away: a long enough stretch with reliable ends is all written, unless
-// an adapter matches in it or before it.
+// it begins in the letters that are taken off the front, or an adapter matches in it or before it.
 pub proof fn good_letters_are_kept(followed: Rules, original: Original, first: Int, last: Int) {
-  require 0 <= first <= last < original.letters.size, last - first + 1 >= followed.min_length
+  require followed.cut_front <= first <= last < original.letters.size
+  require last - first + 1 >= followed.min_length
   require min(original.marks[first], original.marks[last]) - 33 >= followed.min_quality
   require every at in 0..last + 1 {
     not adapters.any_matches(followed.wanted, original.letters[at..])
@@ -86,8 +95,9 @@ pub proof fn good_letters_are_kept(followed: Rules, original: Original, first: I
     and followed.start(original) <= first
     and last < followed.end(original)
 
-  marks = original.marks[..followed.cut(original)]
-  prove marks[first] == original.marks[first] and marks[last] == original.marks[last]
+  (front, marks) = (followed.front(original), followed.marks_left(original))
+  prove marks[first - front] == original.marks[first]
+    and marks[last - front] == original.marks[last]
   unfold quality.reliable_start(marks, followed.min_quality)
   unfold quality.reliable_end(marks, followed.min_quality)
 }

@@ -10,6 +10,10 @@ fn drawn(edit rng: Rng, alphabet: Str, size: Int) -> List<u8> {
   List.filled_by(size, _ => alphabet[rng.below(alphabet.size)])
 }
 
+pub fn drawn_cut_front(edit rng: Rng) -> Int {
+  one_of(edit rng, [0, 0, rng.below(20), rng.below(160)])
+}
+
 // The adapters have one allowance and one least overlap, as a command line gives them.
 pub fn drawn_settings(edit rng: Rng) -> Settings {
   mismatches = u8(rng.below(6))
@@ -20,6 +24,7 @@ pub fn drawn_settings(edit rng: Rng) -> Settings {
       mismatches,
       min_overlap,
     }),
+    cut_front: drawn_cut_front(edit rng),
     min_quality: rng.below(42),
     min_length: 1 + rng.below(40),
     max_read_bytes: one_of(edit rng, [1 << 24, 1 << 24, 1 + rng.below(400)]),

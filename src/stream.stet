@@ -10,18 +10,24 @@ import ./quality { Quality }
 import ./records { Problem }
 import ./rules { Rules }
 import ./totals { Totals }
-import ./trimmer { Length, Trimmer }
+import ./trimmer { Length, LetterCount, Trimmer }
 import ./windows { Window }
 
 pub data Settings {
   wanted: List<Adapter>,
+  cut_front: LetterCount = 0,
   min_quality: Quality,
   min_length: Length,
   max_read_bytes: ByteLimit,
 }
 
 pub spec fn Settings.rules(self) -> Rules {
-  Rules { wanted: @wanted, min_quality: @min_quality, min_length: @min_length }
+  Rules {
+    wanted: @wanted,
+    cut_front: @cut_front,
+    min_quality: @min_quality,
+    min_length: @min_length,
+  }
 }
 
 // The right answer for an input.
@@ -88,7 +94,9 @@ pub fn Stream.new(settings: Settings) -> Stream {
   Stream {
     settings: proof_only(settings),
     parser: Parser(settings.max_read_bytes),
-    trimmer: Trimmer(settings.wanted, settings.min_quality, settings.min_length),
+    trimmer: Trimmer(
+      settings.wanted, settings.cut_front, settings.min_quality, settings.min_length,
+    ),
   }
 }
 

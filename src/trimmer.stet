@@ -11,9 +11,11 @@ import ./rules { Rules }
 import ./totals { Counts, Totals }
 
 pub type Length = Int where it >= 1
+pub type LetterCount = Int where it >= 0
 
 pub type Trimmer {
   matcher: Matcher,
+  cut_front: LetterCount,
   min_quality: Quality,
   min_length: Length,
   pub readonly totals: Totals,
@@ -28,14 +30,24 @@ pub type Trimmer {
   claim every method { @rules() == (old self).rules() }
 
 pub spec fn Trimmer.rules(self) -> Rules {
-  Rules { wanted: @matcher.wanted, min_quality: @min_quality, min_length: @min_length }
+  Rules {
+    wanted: @matcher.wanted,
+    cut_front: @cut_front,
+    min_quality: @min_quality,
+    min_length: @min_length,
+  }
 }
 
-pub fn Trimmer.new(wanted: [Adapter], min_quality: Quality, min_length: Length) -> Trimmer {
-  claim result.rules() == Rules { wanted, min_quality, min_length }
+pub fn Trimmer.new(
+  wanted: [Adapter],
+  cut_front: LetterCount,
+  min_quality: Quality,
+  min_length: Length,
+) -> Trimmer {
+  claim result.rules() == Rules { wanted, cut_front, min_quality, min_length }
   claim result.totals.counts() == Counts {}
 
-  Trimmer { matcher: Matcher(wanted), min_quality, min_length, totals: Totals() }
+  Trimmer { matcher: Matcher(wanted), cut_front, min_quality, min_length, totals: Totals() }
 }
 
 pub fn Trimmer.take_totals(edit self) -> Totals { replace(edit @totals, Totals()) }
@@ -70,10 +82,10 @@ pub fn Trimmer.trim(edit self, given: Read, edit output: Output) -> Piece? {
   claim @totals.kept == old @totals.kept + Int(result is not none)
   claim @totals.malformed == old @totals.malformed
 
-  // Adapters come first, since cutting off an unreliable end could leave too little of one to
-  // match.
+  // Adapters come first, since cutting off the front or an unreliable end could leave too little of
+  // one to match.
   cut = @matcher.earliest_match(given.letters)
-  piece = piece_to_keep(given.marks, cut, @min_quality, @min_length)
+  piece = piece_to_keep(given.marks, min(@cut_front, cut), cut, @min_quality, @min_length)
   if piece is some(kept) { given.write(kept, edit output) }
 
   size = given.letters.size
@@ -114,7 +126,8 @@ pub simd fn Trimmer.trim_batch(edit self, batch: Batch, text: [u8], edit output:
     }
 
     cut = @cuts[index]
-    piece = reliable_piece_in(batch, place.start, cut, @min_quality)
+    front = min(@cut_front, cut - place.start)
+    piece = reliable_piece_in(batch, place.start + front, cut, @min_quality)
 
     // Whether a read is kept is hard to predict, so it's listed anyway, and may be overwritten.
     @pieces[kept] = Kept { index: u8(index), start: piece.start, size: piece.size() }
@@ -137,13 +150,14 @@ pub simd fn Trimmer.trim_batch(edit self, batch: Batch, text: [u8], edit output:
 proof fn piece_follows_rules(followed: Rules, batch: Batch, text: [u8], cut: Int, piece: Kept) {
   place = batch.places[piece.index]
   original = batch.original(piece.index, text)
+  start = place.start + followed.front(original)
   is_kept = piece.size >= followed.min_length
 
   require batch.is_from(text), piece.index < batch.count, followed.min_length >= 1
-  require cut == place.start + followed.cut(original), place.start <= piece.start
+  require cut == place.start + followed.cut(original), start <= piece.start
   require quality.is_reliable_piece(
-    Piece { start: piece.start - place.start, end: piece.start + piece.size - place.start },
-    batch.marks[64 + place.start..64 + cut],
+    Piece { start: piece.start - start, end: piece.start + piece.size - start },
+    batch.marks[64 + start..64 + cut],
     followed.min_quality,
   )
 
@@ -180,18 +194,31 @@ inline fn reliable_piece_in(batch: Batch, start: Size, cut: Position, minimum: Q
   Piece { start: start + piece.start, end: start + piece.end }
 }
 
-fn piece_to_keep(marks: [u8], cut: Size, min_quality: Quality, min_length: Length) -> Piece? {
-  require cut <= marks.size
-  claim if result is some(kept) { quality.is_reliable_piece(kept, marks[..cut], min_quality) }
+fn piece_to_keep(
+  marks: [u8],
+  front: Size,
+  cut: Size,
+  min_quality: Quality,
+  min_length: Length,
+) -> Piece? {
+  require front <= cut <= marks.size
+  claim if result is some(kept) {
+    front <= kept.start
+      and quality.is_reliable_piece(
+        Piece { start: kept.start - front, end: kept.end - front },
+        marks[front..cut],
+        min_quality,
+      )
+  }
 
-  spec start = quality.reliable_start(marks[..cut], min_quality)
-  spec end = quality.reliable_end(marks[..cut], min_quality)
+  spec start = front + quality.reliable_start(marks[front..cut], min_quality)
+  spec end = front + quality.reliable_end(marks[front..cut], min_quality)
   claim (result is not none) == (end - start >= min_length)
   claim if result is some(kept) { kept.start == start and kept.end == end }
 
-  // A read is never dropped if a long enough piece before the cut has reliable ends.
+  // A read is never dropped if a long enough piece between the front and the cut has reliable ends.
   claim if result is none {
-    every first in 0..cut {
+    every first in front..cut {
       every last in first..cut {
         if marks[first] - 33 >= min_quality and marks[last] - 33 >= min_quality {
           last - first + 1 < min_length
@@ -200,6 +227,7 @@ fn piece_to_keep(marks: [u8], cut: Size, min_quality: Quality, min_length: Lengt
     }
   }
 
-  piece = quality.reliable_piece(marks[..cut], min_quality)
-  if piece.size() >= min_length { piece } else { none }
+  piece = quality.reliable_piece(marks[front..cut], min_quality)
+  if piece.size() < min_length { return none }
+  Piece { start: front + piece.start, end: front + piece.end }
 }

@@ -2,8 +2,8 @@ import random
 import ./parser { Parser }
 import ./samples
 
-fn sample_trimmer() -> Trimmer {
-  Trimmer([Adapter { sequence: "AGATCG", mismatches: 1, min_overlap: 3 }], 20, 3)
+fn sample_trimmer(cut_front: LetterCount = 0) -> Trimmer {
+  Trimmer([Adapter { sequence: "AGATCG", mismatches: 1, min_overlap: 3 }], cut_front, 20, 3)
 }
 
 fn trimmed(edit trimmer: Trimmer, letters: Str, marks: Str) -> Text {
@@ -20,6 +20,12 @@ test "the end that an adapter leaves is trimmed too" {
 test "an adapter is found even if most of it is unreliable" {
   var trimmer = sample_trimmer()
   expect trimmed(edit trimmer, "CCTTAGATCG", "IIIIII####") == "@r\nCCTT\n+\nIIII\n"
+}
+
+test "an adapter that begins in the front still cuts the read" {
+  var trimmer = sample_trimmer(cut_front: each(0..16))
+  expect trimmed(edit trimmer, "CCAGATCGTTCCTT", "IIIIIIIIIIIIII") == ""
+  expect trimmer.totals.report().contains("with_adapter 1")
 }
 
 test "each kind of read is counted" {
@@ -45,7 +51,7 @@ test "a batch is trimmed as its reads would be, one at a time" (seed: u64) {
   var rng = random.new(seed)
   settings = samples.drawn_settings(edit rng)
   input = samples.drawn_run(edit rng, settings.wanted, 80)
-  var fast = Trimmer(settings.wanted, settings.min_quality, settings.min_length)
+  var fast = Trimmer(settings.wanted, settings.cut_front, settings.min_quality, settings.min_length)
   var slow = copy fast, fast_output = Output(), slow_output = Output()
   var stream = Parser(1 << 24), at: Size = 0
   while stream.next(input, edit at, true) is some(entry) {
