@@ -24,8 +24,9 @@ Cuts leftover adapters and unreliable ends off DNA reads. It streams a file or s
 | `-q`, `--min-quality` | 20 | Letters below this quality are unreliable |
 | `-m`, `--min-length` | 20 | A read that's left with fewer letters is dropped |
 | `--max-read-bytes` | 16777216 | A read that takes more input than this is malformed |
-| `--mates` | none | A file with the second read of each pair (see "Paired runs"). The next three need it |
+| `--mates` | none | A file with the second read of each pair (see "Paired runs"). The next four need it |
 | `-A`, `--mate-adapter` | those of `-a` | Like `-a`, for second reads, which are then searched for these alone |
+| `-U`, `--mate-cut-front` | that of `-u` | Like `-u`, for second reads. With 0, they keep their fronts |
 | `--mates-out` | standard output | A file for the second reads of the pairs that are kept |
 | `--singles` | none | A file for reads that are kept without their mates |
 

@@ -27,12 +27,14 @@ data Options {
   max_read_bytes: parser.ByteLimit = 16_777_216,  // a read that takes more input is malformed
   mates: cli.FileOrDash?,  // the second read of each pair, in the same order as the first
   mate_adapter: List<adapters.Sequence>,  // an adapter to cut off second reads, in place of -a's
+  mate_cut_front: trimmer.LetterCount?,  // take this many off second reads, in place of -u's
   mates_out: cli.File?,  // write second reads here, and not after their mates
   singles: cli.File?,  // keep a read here if its mate isn't kept
 }
   where (adapter + mate_adapter).all(sequence => mismatches < sequence.size),
     "--mismatches has to be less than each adapter's length",
     mates is not none or mate_adapter.is_empty(), "--mate-adapter needs --mates",
+    mates is not none or mate_cut_front is none, "--mate-cut-front needs --mates",
     mates is not none or mates_out is none, "--mates-out needs --mates",
     mates is not none or singles is none, "--singles needs --mates",
     mates is none or mates?.file() is not none or file?.file() is not none,
@@ -45,10 +47,15 @@ Options is cli.Cli {
   cut_front as "-u --cut-front",
   min_quality as "-q --min-quality",
   min_length as "-m --min-length",
-  mate_adapter as "-A --mate-adapter LETTERS"
+  mate_adapter as "-A --mate-adapter LETTERS",
+  mate_cut_front as "-U --mate-cut-front"
 }
 
-fn Options.settings(self, sequences: [adapters.Sequence]) -> Settings {
+fn Options.settings(
+  self,
+  sequences: [adapters.Sequence],
+  cut_front: trimmer.LetterCount,
+) -> Settings {
   Settings {
     // A whole adapter is always enough, even if it's shorter than --min-overlap.
     wanted: sequences.map(sequence => Adapter {
@@ -56,7 +63,7 @@ fn Options.settings(self, sequences: [adapters.Sequence]) -> Settings {
       mismatches: @mismatches,
       min_overlap: min(@min_overlap, sequence.size),
     }),
-    cut_front: @cut_front,
+    cut_front,
     min_quality: @min_quality,
     min_length: @min_length,
     max_read_bytes: @max_read_bytes,
@@ -91,7 +98,7 @@ fn run(plan: Plan) -> u8 {
 
 // Returns the totals, and how to print them.
 fn trim(options: Options, plan: Plan) -> (Totals, Text) {
-  settings = options.settings(options.adapter)
+  settings = options.settings(options.adapter, options.cut_front)
   mates = options.mates else {
     counts = runs.trim(options.file?.path(), settings, plan)
     return (counts, counts.report())
@@ -103,8 +110,9 @@ fn trim(options: Options, plan: Plan) -> (Totals, Text) {
     options.mate_adapter[..]
   }
 
+  mate_cut_front = options.mate_cut_front else options.cut_front
   first = Input.open(:first, options.file?.path(), settings)
-  second = Input.open(:second, mates.path(), options.settings(mate_adapters))
+  second = Input.open(:second, mates.path(), options.settings(mate_adapters, mate_cut_front))
   (counts, pair_counts) =
     paired_runs.trim(first, second, options.mates_out?.path(), options.singles?.path(), plan)
   (counts, "{counts.report()}\n{pair_counts.report()}")

@@ -181,6 +181,9 @@ test "a wrong command line is refused" with scenarios {
       ("-u 1.5 in", "--cut-front"),
       ("-u six in", "--cut-front"),
       ("-u '' in", "--cut-front"),
+      ("-U -1 --mates in", "--mate-cut-front"),
+      ("-U 1.5 --mates in", "--mate-cut-front"),
+      ("-U 0 -m 4", "needs --mates"),
       ("-m 4 -A CTGTCT", "needs --mates"),
       ("in --mates-out out", "needs --mates"),
       ("in --singles out", "needs --mates"),
@@ -392,6 +395,38 @@ test "second reads and singles go to their own files" with scenarios {
   })
 }
 
+test "both mates lose their fronts, which can leave a single" with scenarios {
+  with_tool(() => {
+    write_file("a.txt", "@p/1\nAACCGG\n+\nABCDEF\n@q/1\nTTACG\n+\nIIIII\n")
+    write_file("b.txt", "@p/2\nTTGGCCA\n+\nABCDEFG\n@q/2\nCCTGCA\n+\nIIFGHI\n")
+    expect run_command("-u 2 -m 4 --singles singles.txt a.txt --mates b.txt") == CommandResult {
+      stdout: "@p/1\nCCGG\n+\nCDEF\n@p/2\nGGCCA\n+\nCDEFG\n",
+      stderr: report([4, 3, 1, 0, 0, 24, 13]) + pairs_report(2, 1, 1),
+    }
+
+    expect read_file("singles.txt") == "@q/2\nTGCA\n+\nFGHI\n"
+  })
+}
+
+test "second reads can have a front of their own, even of no letters" with scenarios {
+  with_tool(() => {
+    write_file("a.txt", "@p/1\nAAACCGG\n+\nABCDEFG\n")
+    write_file("b.txt", "@p/2\nTTGG\n+\nABCD\n")
+    expect run_command("-u 3 -U 0 -m 4 a.txt --mates b.txt") == CommandResult {
+      stdout: "@p/1\nCCGG\n+\nDEFG\n@p/2\nTTGG\n+\nABCD\n",
+      stderr: report([2, 2, 0, 0, 0, 11, 8]) + pairs_report(1, 1, 0),
+    }
+
+    write_file("a.txt", "@p/1\nAACCGG\n+\nABCDEF\n")
+    write_file("b.txt", "@p/2\nTTGGAACTGTCT\n+\nABCDEFIIIIII\n")
+    arguments = "--mate-cut-front 2 -A CTGTCT -k 0 -m 4 a.txt --mates b.txt"
+    expect run_command(arguments) == CommandResult {
+      stdout: "@p/1\nAACCGG\n+\nABCDEF\n@p/2\nGGAA\n+\nCDEF\n",
+      stderr: report([2, 2, 0, 0, 1, 18, 10]) + pairs_report(1, 1, 0),
+    }
+  })
+}
+
 test "a finished run creates or replaces its files, even with nothing to put in them"
     with scenarios {
   with_tool(() => {
@@ -476,7 +511,9 @@ fn expect_plain_pairs(seed: u64) {
   settings = samples.drawn_settings(edit rng)
   (first, second) = samples.drawn_pairs(edit rng, settings.wanted, 20)
   (has_mates_out, has_singles) = (rng.below(2) == 0, rng.below(2) == 0)
-  made = plain.run_paired(first, settings, second, settings, has_mates_out, has_singles)
+  mate_cut_front = if rng.below(2) == 0 { some(samples.drawn_cut_front(edit rng)) } else { none }
+  mate_settings = Settings { ..settings, cut_front: mate_cut_front else settings.cut_front }
+  made = plain.run_paired(first, settings, second, mate_settings, has_mates_out, has_singles)
   expected = CommandResult { exit_code: made.exit_code, stdout: made.stdout, stderr: made.stderr }
   write_file("a", first)
   write_file("b", second)
@@ -484,6 +521,7 @@ fn expect_plain_pairs(seed: u64) {
   (inputs, input) =
     [("a --mates b", ""), ("--mates b", first), ("a --mates -", second)][rng.below(3)]
   var arguments = "{arguments_for(settings)} {inputs}"
+  if mate_cut_front is some(count) { arguments.add(" -U {count}") }
   if has_mates_out { arguments.add(" --mates-out seconds") }
   if has_singles { arguments.add(" --singles singles") }
   expect run_command(arguments, input: input) == expected

@@ -63,3 +63,8 @@ trimmed_largest() { echo "@$1"; repeated C 8388591; printf '\n+\n'; repeated I 8
 { trimmed_largest p1; trimmed_largest p1; } | cmp - out
 trimmed_largest p2 | cmp - singles
 grep -q 'mates line 5: malformed read: it takes more than' err
+
+# The largest reads can lose all but a few letters off their fronts.
+{ largest_read p1; largest_read p2; } | "$PROGRAM" -a $adapter -m 1 -u 8388589 -U 8388590 firsts \
+  --mates - > out 2> err
+printf '@%s\nCC\n+\nII\n@%s\nC\n+\nI\n' p1 p1 p2 p2 | cmp - out
