@@ -70,13 +70,15 @@ Every output is in the order of the pairs, and so are the warnings. One about a 
 ## Limits
 **Some damage goes unnoticed.** The format has no stated length or checksum, so damage can leave exactly the text of a well-formed read, which is then trimmed and written. The rates are for random marks, wrapped at 60.
 - A letter, a mark or a name is changed into another valid one.
-- Marks are missing, and the reads that follow have just that many characters and no space in their names. They're taken for its marks, and are lost with no warning. This befell 1 in 700 reads of mixed lengths that had lost all of their marks.
+- Marks are missing, and the reads that follow have just that many characters and no space in their names. They're taken for its marks, and are lost with no warning. Their text, first letters and all, may then be written as marks. This befell 1 in 700 reads of mixed lengths that had lost all of their marks.
 - There are extra marks, as when a line of letters is lost, and they start a line that begins with `@`. Only the extra ones are reported, and letters may be written with the wrong marks. This befell 1 in 500 reads that had lost a line.
 - A read's name line is lost, and the read before it is damaged too, is too large, or has marks that look like the start of a read. A fault is reported there, but the nameless read can still be written with a line of marks as its name. Where two reads in a row had lost their names, this befell 1 in 40. Where only one had, it befell none of 100,000.
 
 **A good read can be refused.** If the read before it lacks just as many marks as its name line has characters, and all of those could be marks, it's reported as malformed and isn't written.
 
 **The start of an adapter can be left.** If it's followed by a poor tail with too many mismatches, the tail is cut off as unreliable, and that start is written, however long it is. Adapters aren't looked for a second time.
+
+**A front that matches an adapter loses its read,** even with `--cut-front`, since adapters are looked for in the whole read. So don't give the primer itself to `-a` or `-A`.
 
 **A read over `--max-read-bytes` is damage,** and isn't skipped by its length. So if its marks are wrapped to look like whole reads, those are written. With a limit that's shorter than the names, many reads aren't counted at all.
 
@@ -118,7 +120,8 @@ With reads at and over the default limit in both inputs, a paired run took up to
 Two files define the right answer for any input: src/grammar.stet says which reads it holds, damaged or not, and src/rules.stet says what becomes of each. The code is proved to give that answer, in batches or one read at a time:
 - Each read of the input is taken once and in order, with its own name, letters and marks, however the input arrives. Each malformed one gets the right line number and reason.
 - A read whose name may be marks, by the rule above, is reported and not written. Refusing it doesn't change the total.
-- A read is cut at the earliest match of any adapter, and its unreliable ends are cut off what's left. No exact copy of a whole adapter is written.
+- A read is cut at the earliest match of any adapter, its first N letters are taken off, and its unreliable ends are cut off what's left. No exact copy of a whole adapter is written.
+- What's written of a read has none of its first N letters, and a read with N letters or fewer is dropped. That each input gets its N from `-u` or `-U` is only tested.
 - What's written of a read is either nothing, or its name and one unbroken piece of at least the minimum length. The letters and the marks come from the same positions, so there are as many of each.
 - A read counts as kept just if it's written, and isn't dropped if its piece is long enough. All seven totals are right, and kept, dropped and malformed reads add up to the total.
 - In an input with no damage, each read is found as it was written, however it's wrapped and whatever its marks look like. This covers reads within `--max-read-bytes` whose lines all end in LF or CR LF.

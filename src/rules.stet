@@ -71,6 +71,20 @@ pub proof fn only_pieces_are_written(followed: Rules, original: Original) {
   claim counts.kept == Int(not output.is_empty()) and counts.dropped == Int(output.is_empty())
 }
 
+// No letter of a primer or a barcode reaches the scientists, and a read that has nothing else is
+// dropped.
+pub proof fn front_is_never_written(followed: Rules, original: Original) {
+  require followed.min_length >= 1
+
+  output = followed.output_for(original)
+  (start, end) = (followed.start(original), followed.end(original))
+  claim output.is_empty()
+    or (output == reads.written(original, start, end) and start >= followed.cut_front)
+  claim if original.letters.size <= followed.cut_front {
+    output.is_empty() and followed.counts_for(original).dropped == 1
+  }
+}
+
 // No exact copy of an adapter reaches the scientists, or even begins in what they're given.
 pub proof fn no_adapter_is_left(followed: Rules, original: Original, adapter: Adapter, at: Int) {
   require followed.wanted.has(adapter), appears_at(original.letters, adapter.sequence, at)
@@ -95,6 +109,7 @@ pub proof fn good_letters_are_kept(followed: Rules, original: Original, first: I
     and followed.start(original) <= first
     and last < followed.end(original)
 
+  prove last < followed.cut(original)
   (front, marks) = (followed.front(original), followed.marks_left(original))
   prove marks[first - front] == original.marks[first]
     and marks[last - front] == original.marks[last]
