@@ -110,9 +110,4 @@ pub proof fn good_letters_are_kept(followed: Rules, original: Original, first: I
     and last < followed.end(original)
 
   prove last < followed.cut(original)
-  (front, marks) = (followed.front(original), followed.marks_left(original))
-  prove marks[first - front] == original.marks[first]
-    and marks[last - front] == original.marks[last]
-  unfold quality.reliable_start(marks, followed.min_quality)
-  unfold quality.reliable_end(marks, followed.min_quality)
 }
