@@ -117,30 +117,32 @@ A paired run uses up to three cores: one to read and trim each input in order, a
 With reads at and over the default limit in both inputs, a paired run took up to 221 MB.
 
 ## What's proved
-Two files define the right answer for any input: src/grammar.stet says which reads it holds, damaged or not, and src/rules.stet says what becomes of each. The code is proved to give that answer, in batches or one read at a time:
-- Each read of the input is taken once and in order, with its own name, letters and marks, however the input arrives. Each malformed one gets the right line number and reason.
-- A read whose name may be marks, by the rule above, is reported and not written. Refusing it doesn't change the total.
-- A read is cut at the earliest match of any adapter, its first N letters are taken off, and its unreliable ends are cut off what's left. No exact copy of a whole adapter is written.
-- What's written of a read has none of its first N letters, and a read with N letters or fewer is dropped. That each input gets its N from `-u` or `-U` is only tested.
-- What's written of a read is either nothing, or its name and one unbroken piece of at least the minimum length. The letters and the marks come from the same positions, so there are as many of each.
-- A read counts as kept just if it's written, and isn't dropped if its piece is long enough. All seven totals are right, and kept, dropped and malformed reads add up to the total.
+The proofs suppose that nothing fails to be read or written, and that the input doesn't change meanwhile. They don't show that a run finishes, or that each option reaches the right input, as with `-u` and `-U`, or `-a` and `-A`. Indexes and sums that aren't proved safe are checked at run time.
+
+**One input.** src/grammar.stet says which reads an input holds, damaged or not, and src/rules.stet says what becomes of each. The code is proved to follow both:
+- Each read is taken once and in order, with its own name, letters and marks. Each malformed one gets the right line number and reason.
 - In an input with no damage, each read is found as it was written, however it's wrapped and whatever its marks look like. This covers reads within `--max-read-bytes` whose lines all end in LF or CR LF.
+- A read whose name may be marks, by the rule in "The format", is malformed and isn't written. Refusing it doesn't change the total.
+- A read is cut at the earliest match of any adapter, and the letters that are written hold no exact copy of a whole adapter.
+- With `--cut-front N`, what's written of a read has none of its first N letters, and a read with N letters or fewer is dropped.
+- Unreliable ends are cut off what's left, and the read is written if it's still long enough, and only then.
+- What's written is the read's name and one unbroken piece of it. Each letter keeps its own mark, so there are as many of each.
+- All seven totals are right. The reads that count as kept are those that are written, and kept, dropped and malformed reads add up to the total.
 
-In a damaged input, the proofs only say that the rules for damage are followed. Those can lose a good read next to the damage, or write one with the wrong name or marks (see "Limits").
+For a pipe, or a file of up to 256 KB, that's proved from the bytes that are read to the bytes on standard output. A larger file is trimmed in parts. The parts are proved to join into the same answer, but reading them, sharing them among the cores and printing that answer are only tested.
 
-How far the proofs go depends on how the input is read:
-- **In order** (a pipe, or a file of up to 256 KB), they run from the input to the bytes on standard output and the final counts.
-- **In parts,** each part is proved right for its stretch of the file. The joiner is proved to pass on the same answer as reading in order, wherever the parts begin and in whatever order it gets them. The code around those two, which reads the file, runs the cores and prints what the joiner passes on, is only tested.
+**Paired runs.** src/pairings.stet says what becomes of each pair. The code is proved to follow it:
+- Each input's reads are found and trimmed just as if it were alone.
+- The nth first read is paired with the nth second read. Each read is picked for the right output, and the warnings and all ten totals are right.
+- As many first reads as second reads are kept as pairs, and the nth of each have the same stem.
+- With `--singles`, each read that's well-formed and long enough is picked for exactly one output.
+- Pairing stops at the first pair that's out of step, by the rule in "Paired runs", and gives its number and lines. Otherwise it ends only when both inputs have.
 
-For a paired run, src/pairings.stet says what's right, and each of its two steps is proved:
-- **Trimming.** Each input's reads are listed once and in order, malformed or not, with the right line numbers and stems. Each is trimmed, and the input's totals are counted, just as if it were alone.
-- **Pairing.** The two lists are taken in step. Each output gets just the reads that are due to it, and the warnings and all ten totals are right. So as many first reads as second reads are passed on as pairs, the nth of each are mates with one stem, and with `--singles` the outputs come to just as many bytes as the good reads. No pair that's out of step is passed on. Inputs are only called out of step if they are, with the right pair and lines, and only called finished if both have ended.
+Trimming and pairing are proved separately. Reading the two inputs, passing their reads on to be paired, and writing the outputs are only tested, even for pipes and small files.
 
-The code around those two, which reads the inputs, hands the lists from core to core and writes the outputs, is only tested.
+**Damage.** In a damaged input, the proofs only say that the rules for damage are followed. Those rules can lose a good read next to the damage, or write one with the wrong name or marks. That name or those marks can hold letters that `--cut-front` should have taken off. See "Limits".
 
-Of memory, it's proved that the parser never waits for more than `--max-read-bytes` and one byte, that the joiner's window is no larger than that or one part, and that no set of results has more than 4,096 warnings, unless the run is paired.
-
-All of this is about runs that finish, with no failure to read or write, on input that doesn't change meanwhile. Indexes and sums that aren't proved safe are checked at run time.
+**Memory.** It's proved that at most `--max-read-bytes` and one more byte are needed to judge a read, and that a run without `--mates` passes its warnings on at most 4,096 at a time. A run's memory as a whole is only tested.
 
 ## What's only tested
 - How options become settings, the printing of warnings and totals, and the exit codes. Of those, it's proved only that a run doesn't exit with 0 or 1 if printing its totals failed.
