@@ -44,3 +44,43 @@ The limits that the owner has settled already were as README.md gives them: an a
 - Reads at and over the limit, names of 8 MB, hostile inputs of about 100 MB, and a file of 4.6 GB. None took more than 10 s.
 - Readers and writers that pause for 40 to 70 s, sockets, pipes that don't block, signals, closed and full outputs, odd paths and option values, and the program piped into itself.
 - Files that were cut short, added to, overwritten, replaced and removed during a run.
+
+## 2027-01-08, a second review, at a6db362
+One new bug, which is a slowdown on unusually long reads. No undamaged input gave a wrong read or total. The code hasn't changed since the review above, so its findings are still open.
+
+### Bug: a paired run from pipes takes minutes over very long reads that take seconds from files
+`reads` prints a number of reads, of a given length and wrapped at a given width.
+
+    reads() { python3 -c "for i in range($1): print(f'@r{i}', *['C'*$3]*($2//$3), '+', *['I'*$3]*($2//$3), sep='\n')"; }
+    reads 1 120000000 60 > a; cp a b
+    STET_CORES=1 tmp/main --max-read-bytes 1000000000 a --mates b | cksum
+    STET_CORES=1 tmp/main --max-read-bytes 1000000000 <(cat a) --mates <(cat b) | cksum
+
+**The right answer** is that both take a few seconds. The read is well within the limit, either input may be a pipe, and the ticket for paired runs says to keep them quick.
+
+**What it did:** the first took 1.6 s, and the second took 200 s, busy throughout. Their output was the same. Twice the length takes at least four times as long: 6 s for 30 million letters, and 43 s for 60 million.
+- It happens on four cores too. A pair with 250 million random letters each took 92 s from two `zcat`s, and 2.6 s from files. One of those reads from `zcat`, unpaired, took 9 s.
+- It happens within the default limit if the lines are short. With `STET_CORES=1`, `reads 8 4000000 1` took 87 s from pipes and 5.5 s from files, and `reads 8 7500000 10` took 7.5 s and 0.9 s.
+
+Few users will meet it. Reads within the default limit that were wrapped at 60 were hardly slower from pipes.
+
+### For the owner to decide
+Each of these was seen. The project's pages allow them or don't say, but they could hurt a user.
+1. **A stretch of zero bytes can lose thousands of reads, with exit 0 and no warning.** A crash or an unfinished copy can leave such a stretch. If it begins in one name and ends in another, it's taken as part of one long name, and is written, zeros and all. This befell 40 of 2,000 stretches of 4 KB to 1 MB, in whole disk blocks, in bench/make_run.py's reads. The worst lost 2,868 reads. The format allows any bytes in a name, but README.md's "Limits" doesn't say that a changed name can hide lost reads. This gives `total 936` and `malformed 0`:
+
+        python3 -c "for i in range(1000): print(f'@r{i:05}', 'C'*26, '+', 'I'*26, sep='\n')" > a
+        dd if=/dev/zero of=a bs=1 seek=3 count=4096 conv=notrunc
+        tmp/main a > out
+
+2. **`malformed` can be far below the number of reads that were lost.** With a space at the end of every line, 100,000 reads gave one warning, `total 1` and `malformed 1`, with exit 1. No stretch of zeros counted as more than two. NOTES.md calls the number a best guess, but a script that accepts a few malformed reads would be misled.
+3. **A run that fails at its start leaves a named pipe's reader waiting.** With a missing `--mates` file, the run exits with 2 without opening `--mates-out`, so `cat pipe & readtrim …; wait` doesn't end.
+4. **Two runs at once may share a `--mates-out` file.** Both finish as usual, and the later one replaces the other's second reads, so the earlier one's first reads are left beside the wrong mates.
+5. **Hundreds of adapters are slow well before `-k` nears 16.** With 384 different adapters of 33 letters, a million reads took 3 s at `-k 3`, 28 s at `-k 4`, and 13 s at `-k 5`.
+6. **A run that can't get threads or file descriptors can exit with 102,** which README.md doesn't list, and blames memory.
+
+### What was tried
+- 765 runs with a system call made to fail or be interrupted, by strace: opens, reads, writes, stats, locks, closes and renames. Each gave the right reads or exited with 2 or 3. Also disk reads that took 70 s.
+- 2,500 generated runs, paired or not, on 1 to 256 cores, against reads with a known answer. Their files had been dropped from the page cache, their pipes came in uneven bursts, and over half were stopped and continued again and again.
+- Outputs through links, with names of 255 bytes or that aren't UTF-8, and moved or removed during a run. A run that was killed and repeated, terminals, shared standard streams, and limits on memory, stack, open files and file size.
+- Memory over paired runs of 40 million pairs, and of 75,000 pairs of long reads. It stayed within README.md's figures.
+- Gzipped input, byte order marks, CR alone as a line break, `+name` lines, files joined without a line break, up to 1,536 adapters, and one run on valgrind's simulated processor.
