@@ -1,7 +1,7 @@
 # Notes
 
 ## Open questions about the spec
-- Should an adapter that begins in the letters that `--cut-front` takes off still count? The ticket doesn't say. By rule 3 it does, so the read is dropped and is in `with_adapter`. Searching only what's left would write the rest of that adapter as if it were the sample's. But a primer or a barcode that itself matches an adapter loses its reads, as it does without the option.
+None.
 
 ## Rules that must always hold
 1. Every read that's written has exactly as many marks as letters.
