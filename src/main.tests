@@ -385,6 +385,18 @@ test "a damaged run gives what the plain version does" (seed: u64) with scenario
   })
 }
 
+test "wherever zeros fall, none is written and the run doesn't exit with 0" (seed: u64)
+    with scenarios {
+  var rng = random.new(seed)
+  input = samples.drawn_run_with_zeros(edit rng, 10)
+  scenarios.run(run_in_small_parts, autostart: false, files: [("run", input)], () => {
+    for inputs in ["", "run", "--mates run"] {
+      run = run_command("-q 0 -m 1 {inputs}", input: input)
+      expect run.exit_code == 1 and not run.stdout.has(0)
+    }
+  })
+}
+
 test "no read is lost where the results fill up with faults" with scenarios {
   settings = Settings { wanted: [], min_quality: 0, min_length: 1, max_read_bytes: 1 << 24 }
   count = stream.max_faults + each(-1, 0, 1)

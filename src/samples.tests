@@ -89,6 +89,17 @@ pub fn drawn_run(edit rng: Rng, wanted: [Adapter], count: Int) -> Text {
   run.utf8_lossy()
 }
 
+// Its only damage is one stretch of zeros.
+pub fn drawn_run_with_zeros(edit rng: Rng, count: Int) -> Text {
+  shape = drawn_shape(edit rng)
+  var run = List<u8>()
+  for _ in 0..count { run.extend(drawn_record(edit rng, shape, [])) }
+  start = rng.below(run.size)
+  size = 1 + rng.below(one_of(edit rng, [1, run.size - start]))
+  for at in start..start + size { run[at] = 0 }
+  run.utf8_lossy()
+}
+
 fn drawn_mates(edit rng: Rng, wanted: [Adapter], count: Int, suffix: Str) -> Text {
   reads_per_shape = one_of(edit rng, [1, 8, 1000])
   reads_per_fault = one_of(edit rng, [10, 1000])
