@@ -16,12 +16,13 @@ None.
 10. Mates stay together: the nth first read and the nth second read written as pairs come from one pair of the input, and have the same stem. A finished run writes as many of each.
 11. Rules 1 to 9 hold for a paired run too, and for each of its inputs.
 12. A run that exits with 2 leaves the files of `--mates-out` and `--singles` as they were.
-13. A run without `--mates` or `--cut-front` gives just what it gave before there were paired runs, as fast.
+13. A run without `--mates` or `--cut-front` gives just what it gave before there were paired runs, as fast, unless a rule below says otherwise.
 14. None of a read's first N letters is ever written, to any output. N is `--cut-front`, or for a second read `--mate-cut-front` if that's given, and counts from the read's first letter as it came.
-15. A run without those two options gives just what it gave before they were added, as fast.
+15. A run without those two options gives just what it gave before they were added, as fast, unless a rule below says otherwise.
+16. No zero byte is ever written in a read, and a run whose input holds one never exits with 0.
 
 ## Other rules
-- A read whose only fault is a bad letter, or a name that may be marks, is skipped by its length. After any other fault, each line after its first is tried as the start of a read.
+- A read whose only faults are bad letters, a name that may be marks or a zero byte in its name is skipped by its length. After any other fault, each line after its first is tried as the start of a read.
 - Such a line counts as a new read only if it has `@` and a name, and either DNA letters on the next line or as many marks as letters. So in a damaged stretch the number of malformed reads is a best guess, most of all if its lines are only a few characters long.
 - A stray line after a read's marks makes that read malformed, even if the line is really the next read's name without its `@`. The two then count as one.
 - `--max-read-bytes` counts a read's name, its line breaks and the blank lines after it. Whether a read is within it can therefore depend on its wrapping.

@@ -34,7 +34,7 @@ It exits with 0 if all went well, 1 if it finished but met malformed reads, 2 fo
 
 ## The format
 Each read has four parts:
-1. A line with `@` and a name.
+1. A line with `@` and a name, which may have any bytes but zero.
 2. Its letters, on any number of lines: A, C, G, T or N, in either case.
 3. A line with only `+`.
 4. One mark for each letter, on any number of lines. `!` to `~` stand for the qualities 0 to 93.
@@ -73,6 +73,8 @@ Every output is in the order of the pairs, and so are the warnings. One about a 
 - Marks are missing, and the reads that follow have just that many characters and no space in their names. They're taken for its marks, and are lost with no warning. Their text, first letters and all, may then be written as marks. This befell 1 in 700 reads of mixed lengths that had lost all of their marks.
 - There are extra marks, as when a line of letters is lost, and they start a line that begins with `@`. Only the extra ones are reported, and letters may be written with the wrong marks. This befell 1 in 500 reads that had lost a line.
 - A read's name line is lost, and the read before it is damaged too, is too large, or has marks that look like the start of a read. A fault is reported there, but the nameless read can still be written with a line of marks as its name. Where two reads in a row had lost their names, this befell 1 in 40. Where only one had, it befell none of 100,000.
+
+**One malformed read can stand for thousands.** A crash or an unfinished copy can leave a stretch of zero bytes in place of any number of reads. The run then reports a malformed read, with the reason `its name has a zero byte` if the zeros run from one name to a later one, but it doesn't guess how many were lost. So don't take a small `malformed` for a small loss.
 
 **A good read can be refused.** If the read before it lacks just as many marks as its name line has characters, and all of those could be marks, it's reported as malformed and isn't written.
 
@@ -123,6 +125,7 @@ The proofs suppose that nothing fails to be read or written, and that the input 
 - Each read is taken once and in order, with its own name, letters and marks. Each malformed one gets the right line number and reason.
 - In an input with no damage, each read is found as it was written, however it's wrapped and whatever its marks look like. This covers reads within `--max-read-bytes` whose lines all end in LF or CR LF.
 - A read whose name may be marks, by the rule in "The format", is malformed and isn't written. Refusing it doesn't change the total.
+- No zero byte is written, and an input that holds one, wherever it is, has at least one read counted as malformed.
 - A read is cut at the earliest match of any adapter, and the letters that are written hold no exact copy of a whole adapter.
 - With `--cut-front N`, what's written of a read has none of its first N letters, and a read with N letters or fewer is dropped.
 - Unreliable ends are cut off what's left, and the read is written if it's still long enough, and only then.

@@ -129,19 +129,23 @@ simd fn Batch.gather_alike(edit self, text: [u8], start: Size, max_read_bytes: S
   at
 }
 
-// Doesn't look in a last block that's short.
+// Returns none if a zero byte comes first, and doesn't look in a last block that's short.
 inline fn find_newline(text: [u8], from: Size) -> Size? {
   claim if result is some(newline) {
     from <= newline < text.size
       and text[newline] == '\n'
-      and every i in from..newline { text[i] != '\n' }
+      and every i in from..newline { text[i] != '\n' and text[i] != 0 }
   }
 
   var at = from
   while at + 64 <= text.size {
     block = block_at(text, at)
-    newlines = masks.bitmask_x64(lane => block[lane] == '\n')
-    if newlines != 0 { return at + newlines.trailing_zeros() }
+    stops = masks.bitmask_x64(lane => (block[lane] == '\n') | (block[lane] == 0))
+    if stops != 0 {
+      stop = at + stops.trailing_zeros()
+      return if text[stop] == '\n' { stop } else { none }
+    }
+
     at += 64
   }
 

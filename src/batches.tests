@@ -65,7 +65,7 @@ test "a wrong byte is noticed wherever it stands" {
   good = record(70, each(60, 63, 100), each("\n", "\r\n"))
   var batch = Batch()
   for at in 0..=good.size {
-    for byte in "\n\r@+ X".bytes {
+    for byte in "\n\r@+ X\0".bytes {
       var text = concat([good, good, ending])
       text[good.size + at] = byte
       _ = checked_count(edit batch, text)
@@ -81,5 +81,14 @@ test "each byte is judged as a letter and as a mark" {
       == Int("ACGTNacgtn".bytes.has(u8(code)))
     expect checked_count(edit batch, concat(["@r\nAAA\n+\nI", byte, "I\n", ending]))
       == Int(33 <= code <= 126)
+  }
+}
+
+test "a name may have any byte but a line break or a zero, in any of its blocks" {
+  front = "@{"r".repeat(each(0, 62, 63, 130))}"
+  var batch = Batch()
+  for code in 0..256 {
+    expect checked_count(edit batch, concat([front, [u8(code)], "r\nA\n+\nI\n", ending]))
+      == Int(code != 0 and code != '\n')
   }
 }

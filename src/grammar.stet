@@ -237,6 +237,8 @@ pub spec fn judged(record: Framing, lines: Int, state: State, limit: Int) -> Ste
     one_warning(state.line_number, :bad_letter)
   } else if state.doubtful_line == state.line_number {
     one_warning(state.line_number, :doubtful_name)
+  } else if record.name.has(0) {
+    one_warning(state.line_number, :zero_in_name)
   } else {
     one_read(state.line_number, Original {
       name: record.name,

@@ -127,6 +127,7 @@ pub fn Parser.next(edit self, window: [u8], edit at: Size, is_last: Bool) -> Ent
           prove @place.state() == step.state
           if flaw is some(other) { return :malformed(line_number, other) }
           if is_doubtful { return :malformed(line_number, :doubtful_name) }
+          if name.has(0) { return :malformed(line_number, :zero_in_name) }
           return :well_formed(line_number, name)
         }
 

@@ -104,6 +104,13 @@ test "a read with a doubtful name keeps any other fault, and is skipped by its l
     == "1: wrong_length, 4: doubtful_name, d T I"
 }
 
+test "a zero in a name is the reason only if there's no other" {
+  expect parsed("@a\0\nA\n+\nI\n@b\nC\n+\nI\n") == "1: zero_in_name, b C I"
+  expect parsed("@a\0\nA\n+\n \n") == "1: bad_mark"
+  expect parsed("@a\0\nA\n") == "1: no_separator"
+  expect parsed("@a\0\nA\n+\nI\n", limit: 9) == "1: too_large"
+}
+
 test "malformed reads in a row are counted apart" {
   expect parsed("junk\nmore\n@a\nAC\n+\nIII\n@b\nAC\n@c\nX\n+\nI\n@d\nACGT\n+\nI")
     == "1: no_name, 3: wrong_length, 7: no_separator, 9: bad_letter, 13: wrong_length"

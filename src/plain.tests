@@ -81,6 +81,8 @@ pub fn parse(input: [u8], max_read_bytes: Int) -> List<Found> {
           :malformed(first.number, :bad_letter)
         } else if last_marks == at {
           :malformed(first.number, :doubtful_name)
+        } else if record.name.has(0) {
+          :malformed(first.number, :zero_in_name)
         } else {
           :well_formed(first.number, record)
         }

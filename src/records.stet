@@ -12,6 +12,7 @@ pub table Problem | message: Str {
   bad_mark        | "it has a mark outside ! to ~"
   too_large       | "it takes more than --max-read-bytes"
   doubtful_name   | "its name may be the marks of the read before"
+  zero_in_name    | "its name has a zero byte"
 }
 
 // A record's letters and marks without their line breaks. The lists are reused for each record.

@@ -65,7 +65,7 @@ fn damage(edit rng: Rng, edit record: List<u8>) {
   // Half of the damage is next to a line break.
   var at = rng.below(record.size)
   if rng.below(2) == 0 { at += record[at..].find_or_end('\n') }
-  byte = "\n\n\r@+ AX!"[rng.below(9)]
+  byte = "\n\n\r@+ AX!\0"[rng.below(10)]
   match rng.below(5) {
     0 => record[at] = byte
     1 => record.insert(at + rng.below(2), byte)

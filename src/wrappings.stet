@@ -29,7 +29,9 @@ pub spec fn Wrapping.is_well_formed(self) -> Bool {
 }
 
 pub spec fn is_name(name: [u8]) -> Bool {
-  name.size > 0 and name[name.size - 1] != '\r' and every byte in name { byte != '\n' }
+  name.size > 0
+    and name[name.size - 1] != '\r'
+    and every byte in name { byte != '\n' and byte != 0 }
 }
 
 pub spec fn ends_line(breaks: [u8]) -> Bool {
