@@ -1,5 +1,5 @@
 #!/bin/sh
-# Gives the built program, $PROGRAM, one file for two things in a paired run.
+# Gives the built program, $PROGRAM, one file for two things.
 set -eu
 
 printf '@p\nACGT\n+\nIIII\n' > reads
@@ -29,6 +29,10 @@ expect_refused() {
 }
 
 for name in a ./a hard soft folder/../a "$PWD/a"; do
+  expect_refused "'$name' >> a"
+  expect_refused "< '$name' >> a"
+  expect_refused "'$name' --mates b >> a"
+  expect_refused "b --mates '$name' >> a"
   expect_refused "a --mates '$name'"
   expect_refused "--mates '$name' < a"
   expect_refused "'$name' --mates - <> a"
@@ -50,6 +54,10 @@ done
 
 # Standard input was partly read already.
 { read -r name; expect_refused "--mates b --singles a"; } < a
+
+# The shell has emptied the input before the run begins.
+cp a ../emptied
+expect_refused "../emptied > ../emptied"
 
 # Standard output is a pipe.
 { "$PROGRAM" a --mates b --mates-out /dev/stdout 2> ../err || echo $? > ../code; } | cmp /dev/null -
