@@ -20,7 +20,7 @@ contents > ../before
 # Takes a command line, which may have redirections.
 expect_refused() {
   code=0
-  sh -c "\"\$PROGRAM\" -m 1 $1" > ../out 2> ../err || code=$?
+  timeout 20 sh -c "\"\$PROGRAM\" -m 1 $1" > ../out 2> ../err || code=$?
   if [ $code != 2 ] || ! grep -q 'same file' ../err || [ -s ../out ]; then
     echo "$1: exited with $code, and said: $(cat ../err)"
     exit 1
@@ -63,6 +63,12 @@ expect_refused "../emptied > ../emptied"
 { "$PROGRAM" a --mates b --mates-out /dev/stdout 2> ../err || echo $? > ../code; } | cmp /dev/null -
 [ "$(cat ../code)" = 2 ]
 grep -q 'same file' ../err
+
+# One pipe is given for two things.
+mkfifo ../pipe
+cat a | expect_refused "--mates /dev/stdin"
+expect_refused "a --mates b --mates-out ../pipe --singles ../pipe"
+expect_refused "a --mates ../pipe --mates-out ../pipe"
 
 # A device isn't a regular file, and one name in two folders is two files.
 "$PROGRAM" /dev/null --mates /dev/null --mates-out /dev/null --singles /dev/null > /dev/null 2>&1
