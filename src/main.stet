@@ -4,6 +4,7 @@ import cores
 import io
 import system
 import ./adapters { Adapter }
+import ./destinations { Destination }
 import ./paired_runs { GivenUp, Input }
 import ./pairs { OutOfStep }
 import ./parser
@@ -14,6 +15,11 @@ import ./same_files { SameFile }
 import ./stream { Settings }
 import ./totals { Totals }
 import ./trimmer
+
+// No run of any kind touches an output until it has found that no file is used twice.
+claim before Stdout.write(_) { same_files.fail_if_any returned _ }
+claim before Stdout.write_unbuffered(_, _) { same_files.fail_if_any returned _ }
+claim before Destination.open(_) { same_files.fail_if_any returned _ }
 
 // Cuts adapters and unreliable ends off DNA reads, and prints totals on standard error.
 data Options {
