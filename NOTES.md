@@ -1,7 +1,7 @@
 # Notes
 
 ## Open questions about the spec
-None.
+- Should a run be refused if it can't tell which file its standard input or output is? It goes ahead today, so rule 17 isn't enforced for that stream. README.md's "Limits" says when that happens. Refusing would stop every run in such a place, and the ticket says that other runs stay as they were.
 
 ## Rules that must always hold
 1. Every read that's written has exactly as many marks as letters.
@@ -20,6 +20,7 @@ None.
 14. None of a read's first N letters is ever written, to any output. N is `--cut-front`, or for a second read `--mate-cut-front` if that's given, and counts from the read's first letter as it came.
 15. A run without those two options gives just what it gave before they were added, as fast, unless a rule below says otherwise.
 16. No zero byte is ever written in a read, and a run whose input holds one never exits with 0.
+17. A run never writes reads into one of its own inputs, and never takes one file or pipe for two things.
 
 ## Other rules
 - A read whose only faults are bad letters, a name that may be marks or a zero byte in its name is skipped by its length. After any other fault, each line after its first is tried as the start of a read.
@@ -37,7 +38,7 @@ None.
 - A single that's dropped for want of `--singles` counts as dropped, and isn't in `letters_out`.
 - A paired run whose file has changed says so, even if the change also put the inputs out of step.
 - If standard output's reader goes away, a paired run exits with 3. Any other run ends quietly with 141.
-- `--mates-out` and `--singles` are refused with `same file` if they're the file or pipe that standard output goes to, since first reads would be lost or mixed with others. Both may be a device such as /dev/null.
+- For `same file`, a block device counts as a file. Standard error isn't compared with anything, and nor is a standard input that the run doesn't read.
 - An output file is written under a hidden name beside it, and renamed just before the totals are printed. It isn't synced. A run that's killed can leave the hidden file until the next one, and a run that exits with 3 may have replaced either file.
 - A regular file can't be an output by way of /dev/fd or /dev/stderr, since it couldn't be replaced. That exits with 3.
 - An output that's a pipe gets its reads as the run goes, even if the run then exits with 2.

@@ -32,6 +32,8 @@ Cuts leftover adapters and unreliable ends off DNA reads. It streams a file or s
 
 It exits with 0 if all went well, 1 if it finished but met malformed reads, 2 for a wrong option, unreadable input, a file that changed while it was read or is used twice, or inputs that are out of step, and 3 if it couldn't write its reads, warnings or totals.
 
+If any two of the inputs, standard output, `--mates-out` and `--singles` are one regular file or one pipe, under whatever names, or would create one file, the run says `same file` and exits with 2 before it writes any read. A terminal, a socket or /dev/null may be shared. With `readtrim a > a` that's too late to save `a`, which the shell has already emptied.
+
 ## The format
 Each read has four parts:
 1. A line with `@` and a name, which may have any bytes but zero.
@@ -65,7 +67,7 @@ Every output is in the order of the pairs, and so are the warnings. One about a 
 
 **Out of step.** A read's stem is its name up to the first space or tab, less one final `/1` or `/2`. The inputs are out of step if both reads of a pair are well-formed, even if too short, and their stems differ, or if one input has a read left when the other ends. The run then says `out of step at pair N` with the reads' line numbers, prints no totals, and exits with 2. Standard output and the warnings have just what the earlier pairs gave.
 
-**Files.** `--mates-out` and `--singles` may be named pipes, but not `-`. A finished run creates or replaces their files, even with nothing to put in them, and a run that exits with 2 leaves them as they were. If any two of the inputs and those outputs are one regular file, or would create one, the run says `same file` and exits with 2 before it writes anything.
+**Files.** `--mates-out` and `--singles` may be named pipes, but not `-`. A finished run creates or replaces their files, even with nothing to put in them, and a run that exits with 2 leaves them as they were.
 
 ## Limits
 **Some damage goes unnoticed.** The format has no stated length or checksum, so damage can leave exactly the text of a well-formed read, which is then trimmed and written. The rates are for random marks, wrapped at 60.
@@ -89,6 +91,8 @@ Every output is in the order of the pairs, and so are the warnings. One about a 
 **Two pipes have to move together.** One program may write both inputs, if it's never more than about 1 MB ahead in either, or less with very short reads. One may read both standard output and `--mates-out`, if it opens both first, and takes reads from each in turn, no more at a time than a pipe holds. Otherwise it and the run can wait for each other forever.
 
 **Two new outputs whose names differ only in case** aren't known to be the same file on a disk that ignores case.
+
+**Standard input and output are looked up as /dev/stdin and /dev/stdout,** to tell whether they're used twice. If that can't be done, as without /proc, with almost no file descriptors left, or for a file whose whole path is over 4,096 bytes, the run goes ahead without checking that stream.
 
 ## Speed
 - A file is trimmed on all cores, 256 KB at a time, and written in order (src/parts.stet). Set `STET_CORES` to use fewer. Input from a pipe is trimmed on one, and so is the rest of a part after 4,096 malformed reads.
@@ -143,6 +147,8 @@ For a pipe, or a file of up to 256 KB, that's proved from the bytes that are rea
 
 Trimming and pairing are proved separately. Reading the two inputs, passing their reads on to be paired, and writing the outputs are only tested, even for pipes and small files.
 
+**Files.** No run writes a read or opens an output until its check for a file that's used twice has passed. What that check finds is only tested.
+
 **Damage.** In a damaged input, the proofs only say that the rules for damage are followed. Those rules can lose a good read next to the damage, or write one with the wrong name or marks. That name or those marks can hold letters that `--cut-front` should have taken off. See "Limits".
 
 **Memory.** It's proved that at most `--max-read-bytes` and one more byte are needed to judge a read, and that a run without `--mates` passes its warnings on at most 4,096 at a time. A run's memory as a whole is only tested.
@@ -155,7 +161,7 @@ Trimming and pairing are proved separately. Reading the two inputs, passing thei
 - That memory as a whole doesn't grow with the input. With a limit of 512 KB for a read, hostile inputs of 4 MB are trimmed in parts within 2 MB, on one core and without printing.
 - That a paired run's memory doesn't grow with its inputs. With a limit of 64 KB for a read, hostile inputs of 2 MB are trimmed and paired within 1 MB, on one core and without printing.
 - That a paired run gives the same on any number of cores, and doesn't get stuck when one program writes or reads two of its pipes.
-- That a file which is used twice is refused, and that output files are replaced by a finished run and left alone by one that exits with 2, even on a failing disk.
+- That a file or pipe which is used twice is refused, and that output files are replaced by a finished run and left alone by one that exits with 2, even on a failing disk.
 - That ordinary reads take the fast paths: batches are gathered, the sieve rules out most starts, and each part is used in its turn.
 - The whole command, against a plain version (src/plain.tests) on generated runs with damage, paired or not, and on a million reads and the largest read.
 

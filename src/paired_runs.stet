@@ -18,9 +18,7 @@ pub type Input { side: Side, settings: Settings, opened: (io.File, io.Stat)? }
 
 // Opens standard input if there's no path.
 pub fn Input.open(side: Side, path: Path?, settings: Settings) -> Input {
-  file = runs.open(path) else return Input { side, settings, opened: none }
-  before = file.stat() catch cause { fail ReadFailed { cause } }
-  Input { side, settings, opened: (file, before) }
+  Input { side, settings, opened: runs.open(path) }
 }
 
 fn Input.fail_if_changed(self) {
@@ -40,7 +38,7 @@ pub fn trim(
   singles: Path?,
   plan: Plan,
 ) -> (Totals, PairCounts) {
-  same_files.fail_if_any(first.opened?.1, second.opened?.1, mates_out, singles)
+  same_files.fail_if_any([first.opened?.1, second.opened?.1], mates_out, singles)
 
   // One program may read both pipes, and open them in either order.
   (to_mates, to_singles) =

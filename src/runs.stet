@@ -4,6 +4,7 @@ import io
 import system
 import ./outcomes { Outcome }
 import ./parts { Joiner, Plan }
+import ./same_files
 import ./stream { Fault, Results, Settings, Stream }
 import ./totals { Counts, Totals }
 import ./turns { Dealer, Turns }
@@ -15,8 +16,9 @@ pub data ReadFailed { cause: io.Error }
 pub fn trim(path: Path?, settings: Settings, plan: Plan) -> Totals {
   claim never uses Stdout except [write]
 
-  file = open(path) else return trim_in_order(io.stdin(), settings)
-  before = file.stat() catch cause { fail ReadFailed { cause } }
+  opened = open(path)
+  same_files.fail_if_any([opened?.1])
+  (file, before) = take opened else return trim_in_order(io.stdin(), settings)
   if before.kind is not :file { return trim_in_order(file.into_reader(), settings) }
 
   counts = if before.size > plan.part_size {
@@ -34,8 +36,12 @@ pub fn trim(path: Path?, settings: Settings, plan: Plan) -> Totals {
 }
 
 // Returns none for a standard input that can only be read in order.
-pub fn open(path: Path?) -> io.File? {
-  (if path is some(name) { some(io.open(name)) } else { io.open_stdin() }) catch cause {
+pub fn open(path: Path?) -> (io.File, io.Stat)? {
+  {
+    file = if path is some(name) { io.open(name) } else { try io.open_stdin() }
+    before = file.stat()
+    (file, before)
+  } catch cause {
     fail ReadFailed { cause }
   }
 }

@@ -1,4 +1,4 @@
-// Refuses a paired run that would use one file for two things, under whatever names.
+// Refuses a run that would use one file or pipe for two things, under whatever names.
 import file_details
 import io
 import system { FileKind, FileName }
@@ -12,22 +12,18 @@ pub fn SameFile.message(self) -> Text { "{@first} and {@second} are the same fil
 // A file that's there, or else a folder and the name that one would be created under.
 data Identity { kind: FileKind, device: Int, inode: Int, new_name: FileName? = none }
 
-// An input is none if it's a standard input that couldn't be opened as a file.
-pub fn fail_if_any(first: io.Stat?, second: io.Stat?, mates_out: Path?, singles: Path?) {
-  outputs = [("--mates-out", of_output(mates_out)), ("--singles", of_output(singles))]
-  all = [("the input", of_input(first)), ("--mates", of_input(second)), outputs[0], outputs[1]]
+// `inputs` has the usual input, and then that of --mates if there is one. Either is none if it's a
+// standard input that couldn't be opened as a file.
+pub fn fail_if_any(inputs: [io.Stat?], mates_out: Path? = none, singles: Path? = none) {
+  var all = List.filled_by(inputs.size, at => (["the input", "--mates"][at], of_input(inputs[at])))
+  all.push(("standard output", of_stream("/dev/stdout")))
+  all.push(("--mates-out", of_output(mates_out)))
+  all.push(("--singles", of_output(singles)))
   for at, (label, identity) in all {
-    if identity?.kind is not some(:file) { continue }
+    // A terminal, a socket or /dev/null may be shared.
+    if identity?.kind is not some(:file | :pipe | :block_device) { continue }
     for (other_label, other) in all[at + 1..] {
       if other == identity { fail SameFile { first: label, second: other_label } }
-    }
-  }
-
-  // The first reads would be lost when the file was replaced, or mixed with others in the pipe.
-  stdout = of_stream("/dev/stdout")
-  for (label, identity) in outputs {
-    if identity == stdout and identity?.kind is some(:file | :pipe) {
-      fail SameFile { first: "standard output", second: label }
     }
   }
 }
