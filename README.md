@@ -88,7 +88,9 @@ Every output is in the order of the pairs, and so are the warnings. One about a 
 
 **Damage can put a paired run out of step,** and no way back is guessed. A read that has lost its name, for one, is often counted with the read before it, so its input is then a read short. The run stops at the first pair whose stems differ, which can be some way after the damage. Mates are checked only by their stems, so inputs whose reads share a stem can slip unnoticed.
 
-**Two pipes have to move together.** One program may write both inputs, if it's never more than about 1 MB ahead in either, or less with very short reads. One may read both standard output and `--mates-out`, if it opens both first, and takes reads from each in turn, no more at a time than a pipe holds. Otherwise it and the run can wait for each other forever.
+**Two pipes have to move together.** One program may write both inputs, if it's never more than about 1 MB ahead in either, or less with very short reads. One that reads both standard output and `--mates-out` always finishes, however the mates' lengths differ, if it opens both first, takes reads from them in turn, and never waits for more than the rest of the read whose turn it is. Otherwise it and the run can wait for each other forever. A pipe for `--singles` or standard error has to be read meanwhile too.
+
+**A reader that waits for full blocks can hang the run,** if it reads both of those pipes, and even on a few hundred pairs. C's `fread` and Python's `read(32768)` wait like that. Take only what has arrived, as `getline`, `readline` and Python's `read1` do. If you can't change the reader, write both outputs to files and start it when the run has finished. Or leave out `--mates-out`, so that each second read follows its mate in one stream, which can be read in any way.
 
 **Two new outputs whose names differ only in case** aren't known to be the same file on a disk that ignores case.
 
@@ -160,7 +162,7 @@ Trimming and pairing are proved separately. Reading the two inputs, passing thei
 - That a file gives the same on any number of cores as a pipe does.
 - That memory as a whole doesn't grow with the input. With a limit of 512 KB for a read, hostile inputs of 4 MB are trimmed in parts within 2 MB, on one core and without printing.
 - That a paired run's memory doesn't grow with its inputs. With a limit of 64 KB for a read, hostile inputs of 2 MB are trimmed and paired within 1 MB, on one core and without printing.
-- That a paired run gives the same on any number of cores, and doesn't get stuck when one program writes or reads two of its pipes.
+- That a paired run gives the same on any number of cores, and doesn't get stuck when one program writes or reads two of its pipes as "Limits" allows.
 - That a file or pipe which is used twice is refused, and that output files are replaced by a finished run and left alone by one that exits with 2, even on a failing disk.
 - That ordinary reads take the fast paths: batches are gathered, the sieve rules out most starts, and each part is used in its turn.
 - The whole command, against a plain version (src/plain.tests) on generated runs with damage, paired or not, and on a million reads and the largest read.
