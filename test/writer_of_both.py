@@ -1,6 +1,8 @@
 #!/usr/bin/env python3
 """Writes both inputs of the built program, $PROGRAM, as README.md says that one program may."""
+import itertools
 import os
+import random
 import subprocess
 from pathlib import Path
 
@@ -43,3 +45,14 @@ def check(lengths, cores, leader, lead):
 
 
 assert check([(150, 800_000)] + [(150, 150)] * 5000, cores=1, leader=1, lead=500_000)
+
+# Either input may be ahead, wherever there are long reads in either, and of whatever size.
+random.seed(1)
+ways = itertools.product([1, 2, 7], [0, 1], [0, 200_000, 800_000])
+for way, long_sides in itertools.product(ways, [[0], [1], [0, 1]]):
+    lengths = []
+    for _ in range(4):
+        long = random.randrange(100_000, 2_000_000)
+        lengths += [[long if side in long_sides else 150 for side in (0, 1)]]
+        lengths += [(150, 150)] * random.choice([0, 1, 4000])
+    assert check(lengths, *way), (way, long_sides)
