@@ -128,8 +128,7 @@ fn pair_all<E>(
   var pairer = Pairer(routing)
   var firsts = Listing(capacity), seconds = Listing(capacity), results = PairResults {}
   loop {
-    if firsts.needs_more() and not trays.refill(:first, edit firsts) { fail GivenUp {} }
-    if seconds.needs_more() and not trays.refill(:second, edit seconds) { fail GivenUp {} }
+    if not trays.refill(edit firsts, edit seconds) { fail GivenUp {} }
     ending = pairer.pair_off(edit firsts, edit seconds, edit results)
     emit(results)
     known = ending else continue

@@ -25,10 +25,15 @@ pub fn borrow(side: Side) -> Listing? {
   listing
 }
 
-// Waits for more reads or the end of the input. Returns false if the run was given up.
-pub fn refill(side: Side, edit listing: Listing) -> Bool {
-  listing.clear()
-  has_reads.derive(Int(side)).wait_until(() => Trays.exchange(side, edit listing))
+// Waits until each listing has reads to pair, or the end of its input. Returns false if the run was
+// given up.
+pub fn refill(edit firsts: Listing, edit seconds: Listing) -> Bool {
+  // Neither waits for the other, or one long read could fill a tray and leave no room to get ahead.
+  has_reads.wait_until(() => {
+    Trays.exchange(:first, edit firsts)
+    Trays.exchange(:second, edit seconds)
+    not firsts.needs_more() and not seconds.needs_more()
+  })
 }
 
 pub fn TwoTrays.lend(edit self, side: Side) -> Listing? {
@@ -37,14 +42,15 @@ pub fn TwoTrays.lend(edit self, side: Side) -> Listing? {
 }
 
 pub fn TwoTrays.put_back(edit self, side: Side, take listing: Listing) {
-  if not listing.needs_more() { has_reads.derive(Int(side)).wake_all() }
+  if not listing.needs_more() { has_reads.wake_all() }
   @listings[Int(side)] = listing
 }
 
-pub fn TwoTrays.exchange(edit self, side: Side, edit empty: Listing) -> Bool {
-  edit listing = @listings[Int(side)] else return false
-  if listing.needs_more() { return false }
+// Does nothing unless the pairer has finished with its listing, and the tray has more.
+pub fn TwoTrays.exchange(edit self, side: Side, edit held: Listing) {
+  edit listing = @listings[Int(side)] else return
+  if not held.needs_more() or listing.needs_more() { return }
   if listing.is_full() { has_room.derive(Int(side)).wake_all() }
-  swap(edit listing, edit empty)
-  true
+  held.clear()
+  swap(edit listing, edit held)
 }
