@@ -53,3 +53,22 @@ def check(label, text, cores=1, limit=1_000_000_000, writer="cat"):
 
 check("one very long pair", read(60_000_000, 60))
 check("a letter to a line", 8 * read(4_000_000, 1), limit=1 << 24)
+
+# Any part of a read may be what's long, and the read may be malformed.
+LONG = 30_000_000
+check("a long name", b"@" + b"r" * LONG + read(30, 30))
+check("no wrapping", read(LONG, LONG))
+check("CR LF", read(LONG // 10, 3, line_break=b"\r\n"))
+check("marks like names", read(LONG // 10, 4, mark=b"@"))
+check("marks like reads", b"@r\n" + wrapped(b"C", 10**7, 50) + b"+\n" + read(1, 1) * (10**7 // 5))
+for at in 3, 34, 36, 67:
+    check(f"blank lines at {at}", read(30, 30)[:at] + b"\n" * LONG + read(30, 30)[at:])
+check("CRs", read(30, 30)[:-1] + b"\r" * LONG + b"\n")
+check("no name", b"C" * LONG + b"\n" + read(30, 30))
+check("no + line", b"@r\n" + wrapped(b"C", LONG, 10) + read(30, 30))
+check("too large", 2 * read(LONG // 2, 10), limit=LONG)
+check("three cores", read(LONG // 2, 1), cores=3)
+
+# A writer's pauses are no reason to do more work.
+in_bursts = "for _ in $(seq 100); do head -c 120001; sleep 0.02; done"
+check("bursts", read(3_000_000, 1), writer=in_bursts)
