@@ -22,6 +22,7 @@
 16. No zero byte is ever written in a read, and a run whose input holds one never exits with 0.
 17. A run never writes reads into one of its own inputs, and never takes one file or pipe for two things.
 18. A reader of standard output and `--mates-out` always finishes if it opens both first, takes reads in turn, and never waits for more than the rest of the read whose turn it is.
+19. A paired run's time from pipes grows in step with the inputs' size, and stays within a few times that from files.
 
 ## Other rules
 - A read whose only faults are bad letters, a name that may be marks or a zero byte in its name is skipped by its length. After any other fault, each line after its first is tried as the start of a read.

@@ -124,6 +124,8 @@ A paired run uses up to three cores: one to read and trim each input in order, a
 
 With reads at and over the default limit in both inputs, a paired run took up to 221 MB.
 
+From pipes, long reads took up to three times as long as from files, and the time grew in step with their length. On one core, a pair of 60 million letters each took 0.7 s, and one of 480 million took 5.8 s. Eight pairs of 4 million letters, one to a line, took 3.3 s, against 1.9 s from files.
+
 ## What's proved
 The proofs suppose that nothing fails to be read or written, and that the input doesn't change meanwhile. They don't show that a run finishes, or that each option reaches the right input, as with `-u` and `-U`, or `-a` and `-A`. Indexes and sums that aren't proved safe are checked at run time.
 
@@ -163,6 +165,7 @@ Trimming and pairing are proved separately. Reading the two inputs, passing thei
 - That memory as a whole doesn't grow with the input. With a limit of 512 KB for a read, hostile inputs of 4 MB are trimmed in parts within 2 MB, on one core and without printing.
 - That a paired run's memory doesn't grow with its inputs. With a limit of 64 KB for a read, hostile inputs of 2 MB are trimmed and paired within 1 MB, on one core and without printing.
 - That a paired run gives the same on any number of cores, and doesn't get stuck when one program writes or reads two of its pipes as "Limits" allows.
+- That a paired run on long reads takes at most a few times as much work from pipes as from files.
 - That a file or pipe which is used twice is refused, and that output files are replaced by a finished run and left alone by one that exits with 2, even on a failing disk.
 - That ordinary reads take the fast paths: batches are gathered, the sieve rules out most starts, and each part is used in its turn.
 - The whole command, against a plain version (src/plain.tests) on generated runs with damage, paired or not, and on a million reads and the largest read.

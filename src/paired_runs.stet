@@ -5,6 +5,7 @@ import io
 import tasks
 import ./destinations { Destination }
 import ./listings { Listing }
+import ./lookouts { Lookout }
 import ./pairs { PairCounts, PairResults, Pairer, Routing, Side }
 import ./parts { Plan }
 import ./runs { ReadFailed }
@@ -103,16 +104,12 @@ fn list_all(input: Input, plan: Plan) {
 // Returns true if the input has ended.
 fn fill(edit reader: io.Reader, wanted: Size) -> Bool { reader.fill(wanted) < wanted }
 
-// Doesn't insist on all that's wanted, which may go far beyond a long read. A program that writes
-// both pipes can't get there until that read is paired.
+// Stops at the end of the unfinished read, though what's wanted may go far beyond a long one. A
+// program that writes both pipes can't get there until that read is paired.
 fn fill_from_pipe(edit reader: io.Reader, wanted: Size) -> Bool {
-  if fill(edit reader, min(wanted, reader.buffered().size + 1)) { return true }
-  if reader.buffered().size < wanted {
-    // Either reason may be the time limit's. If it isn't, the next wait fails too.
-    _ = tasks.limit_waits(10ms, () => reader.fill(wanted)) catch io.Error {
-      reason: :busy | :canceled,
-      ..,
-    } {}
+  var lookout = Lookout()
+  while reader.buffered().size < wanted and not lookout.sees_end(reader.buffered()) {
+    if fill(edit reader, reader.buffered().size + 1) { return true }
   }
 
   false
