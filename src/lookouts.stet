@@ -34,7 +34,6 @@ pub fn Lookout.sees_end(edit self, text: [u8]) -> Bool {
   }
 
   loop {
-    invariant @next_line <= text.size
     invariant every input: List<u8> {
       if text.is_prefix_of(input) and (old self).is_right(input) { @is_right(input) }
     }

@@ -10,7 +10,6 @@ pub proof fn no_zero_is_written(text: [u8], state: State, limit: Size, followed:
   decreases 2 * text.size + Int(not state.is_skipping_line)
   claim not outcome_of(grammar.parsed(text, state, limit), followed).output.has(0)
 
-  unfold grammar.parsed(text, state, limit)
   if text.is_empty() { return }
   step = grammar.first_step(text, state, limit)
   step_writes_no_zero(text, state, limit, followed)
@@ -26,7 +25,6 @@ pub proof fn zeros_earn_a_warning(text: [u8], line_number: Int, limit: Size) {
 
   claim not grammar.parsed(text, state, limit).warnings.is_empty()
 
-  unfold grammar.parsed(text, state, limit)
   step = grammar.first_step(text, state, limit)
   if not step.found.warnings.is_empty() { return }
   quiet_step_has_no_zero(text, line_number, limit)

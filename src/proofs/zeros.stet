@@ -11,7 +11,6 @@ proof fn step_writes_no_zero(text: [u8], state: State, limit: Size, followed: Ru
   prove found.reads == [original]
   prove not original.name.has(0) and not original.letters.has(0) and not original.marks.has(0)
   rules.only_pieces_are_written(followed, original)
-  prove followed.output(found.reads) == followed.output_for(original)
 }
 
 proof fn quiet_step_has_no_zero(text: [u8], line_number: Int, limit: Size) {
@@ -34,12 +33,9 @@ proof fn framing_keeps_zeros(text: [u8]) {
     record.name.has(0) or record.letters.has(0) or record.marks.has(0)
   }
 
-  unfold grammar.framing(text)
   heading = grammar.line(text, 0)
   letters = grammar.letter_lines(text, heading.end)
-  line_keeps_zeros(text, 0)
   letters_keep_zeros(text, heading.end)
-  line_keeps_zeros(text, letters.end)
   marks_keep_zeros(text, grammar.line(text, letters.end).end, letters.bytes.size)
 }
 
@@ -48,13 +44,6 @@ spec fn keeps_zeros(text: [u8], at: Int, taken: grammar.Taken) -> Bool {
   require 0 <= at <= taken.end <= text.size
 
   taken.bytes.has(0) or every i in at..taken.end { text[i] != 0 }
-}
-
-proof fn line_keeps_zeros(text: [u8], at: Int) {
-  require 0 <= at <= text.size
-  claim keeps_zeros(text, at, grammar.line(text, at))
-
-  unfold grammar.line(text, at)
 }
 
 proof fn letters_keep_zeros(text: [u8], at: Int) {
@@ -68,7 +57,6 @@ proof fn letters_keep_zeros(text: [u8], at: Int) {
   claim grammar.is_end_or_name(text, letters.end) or grammar.line(text, letters.end).bytes == ['+']
 
   if at == text.size { return }
-  line_keeps_zeros(text, at)
   letters_keep_zeros(text, grammar.line(text, at).end)
 }
 
@@ -79,6 +67,5 @@ proof fn marks_keep_zeros(text: [u8], at: Int, needed: Int) {
 
   if at == text.size { return }
   first = grammar.line(text, at)
-  line_keeps_zeros(text, at)
   marks_keep_zeros(text, first.end, needed - first.bytes.size)
 }
