@@ -27,6 +27,7 @@
 ## Other rules
 - A read whose only faults are bad letters, a name that may be marks or a zero byte in its name is skipped by its length. After any other fault, each line after its first is tried as the start of a read.
 - Such a line counts as a new read only if it has `@` and a name, and either DNA letters on the next line or as many marks as letters. So in a damaged stretch the number of malformed reads is a best guess, most of all if its lines are only a few characters long.
+- `its name has a zero byte` is the reason only for a read that has no other fault.
 - A stray line after a read's marks makes that read malformed, even if the line is really the next read's name without its `@`. The two then count as one.
 - `--max-read-bytes` counts a read's name, its line breaks and the blank lines after it. Whether a read is within it can therefore depend on its wrapping.
 - Without `--mates`, each core holds under 1 MB of a file's input and output, and only one read that's larger is held at a time. A paired run holds about 2 MB of each input's trimmed reads, or a few reads if they're larger.

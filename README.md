@@ -88,7 +88,7 @@ Every output is in the order of the pairs, and so are the warnings. One about a 
 
 **Damage can put a paired run out of step,** and no way back is guessed. A read that has lost its name, for one, is often counted with the read before it, so its input is then a read short. The run stops at the first pair whose stems differ, which can be some way after the damage. Mates are checked only by their stems, so inputs whose reads share a stem can slip unnoticed.
 
-**Two pipes have to move together.** One program may write both inputs, if it's never more than about 1 MB ahead in either, or less with very short reads. One that reads both standard output and `--mates-out` always finishes, however the mates' lengths differ, if it opens both first, takes reads from them in turn, and never waits for more than the rest of the read whose turn it is. Otherwise it and the run can wait for each other forever. A pipe for `--singles` or standard error has to be read meanwhile too.
+**Two pipes have to move together.** One program may write both inputs, if it's never more than about 1 MB ahead in either, or less with very short reads. One that reads both standard output and `--mates-out` always finishes, however the mates' lengths differ, if it opens both first, takes reads from them in turn, and never waits for more than the rest of the read whose turn it is. Otherwise it and the run can wait for each other forever. A pipe for `--singles` or standard error has to be read meanwhile too. Opening a named pipe is itself a wait: open standard output's first, since the shell doesn't start the run until then, and note that a run which is refused at its start never opens `--mates-out`.
 
 **A reader that waits for full blocks can hang the run,** if it reads both of those pipes, and even on a few hundred pairs. C's `fread` and Python's `read(32768)` wait like that. Take only what has arrived, as `getline`, `readline` and Python's `read1` do. If you can't change the reader, write both outputs to files and start it when the run has finished. Or leave out `--mates-out`, so that each second read follows its mate in one stream, which can be read in any way.
 
@@ -151,7 +151,7 @@ For a pipe, or a file of up to 256 KB, that's proved from the bytes that are rea
 
 Trimming and pairing are proved separately. Reading the two inputs, passing their reads on to be paired, and writing the outputs are only tested, even for pipes and small files.
 
-**Files.** No run writes a read or opens an output until its check for a file that's used twice has passed. What that check finds is only tested.
+**Files.** Paired or not, a run's reads don't go to standard output, and `--mates-out` and `--singles` aren't opened, until the check for a file that's used twice has passed. That the check is given the right files, and what it finds, are only tested.
 
 **Damage.** In a damaged input, the proofs only say that the rules for damage are followed. Those rules can lose a good read next to the damage, or write one with the wrong name or marks. That name or those marks can hold letters that `--cut-front` should have taken off. See "Limits".
 
