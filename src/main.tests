@@ -643,3 +643,97 @@ test "on a failing disk, a paired run is right or says that it failed" with scen
     }
   })
 }
+
+test "a read is cut at the earliest match, and part of an adapter gets its share of mismatches"
+    with scenarios {
+  input = "@two wrong\nCCCCCGATCGGNCCAGATCGGA\n+\nIIIIIIIIIIIIIIIIIIIIII\n"
+    + "@three at the end\nCCCCAGC\n+\nIIIIIII\n"
+    + "@four at the end\nCCCCAGCT\n+\nIIIIIIII\n"
+    + "@earliest\nCCCCTTTTGGGGAGATCGGA\n+\nIIIIIIIIIIIIIIIIIIII\n"
+  with_tool(() => {
+    expect run_command("-a AGATCGGA -a TTTTGGGG -k 2 -m 1", input: input) == CommandResult {
+      stdout: "@two wrong\nCCCC\n+\nIIII\n@three at the end\nCCCCAGC\n+\nIIIIIII\n"
+        + "@four at the end\nCCCC\n+\nIIII\n@earliest\nCCC\n+\nIII\n",
+      stderr: report([4, 4, 0, 0, 3, 57, 18]),
+    }
+  })
+}
+
+test "part of an adapter needs --min-overlap letters, but a whole one doesn't" with scenarios {
+  input = "@five\nCCCCAGATC\n+\nIIIIIIIII\n@six\nCCCCAGATCG\n+\nIIIIIIIIII\n"
+    + "@whole\nccggttCC\n+\nIIIIIIII\n@part\nCCCCGGT\n+\nIIIIIII\n"
+  arguments = "-a GGTT -a AGATCGGA -k 0 --min-overlap 6 -m 1"
+  with_tool(() => {
+    expect run_command(arguments, input: input) == CommandResult {
+      stdout: "@five\nCCCCAGATC\n+\nIIIIIIIII\n@six\nCCCC\n+\nIIII\n"
+        + "@whole\ncc\n+\nII\n@part\nCCCCGGT\n+\nIIIIIII\n",
+      stderr: report([4, 4, 0, 0, 2, 34, 22]),
+    }
+  })
+}
+
+test "by default, a read needs 20 letters between ends of quality 20" with scenarios {
+  input = "@twenty\nTACGTNACGTNACGTNACGTNT\n+\n45!!!!!!!!!!!!!!!!!!54\n@empty\n+\n"
+    + "@nineteen\nACGTNACGTNACGTNACGTN\n+\nIIIIIIIIIIIIIIIIIII4\n"
+  with_tool(() => {
+    expect run_command("", input: input) == CommandResult {
+      stdout: "@twenty\nACGTNACGTNACGTNACGTN\n+\n5!!!!!!!!!!!!!!!!!!5\n",
+      stderr: report([3, 1, 2, 0, 0, 42, 20]),
+    }
+  })
+}
+
+test "--max-read-bytes counts a read's name and the blank lines after it" with scenarios {
+  input = "@a\nACG\n+\nIII\n@bb\nACG\n+\nIII\n@c\nACG\n+\nIII\n\n@d\nT\n+\nI\n"
+  with_tool(() => {
+    expect run_command("--max-read-bytes 13 -m 1", input: input) == CommandResult {
+      exit_code: 1,
+      stdout: "@a\nACG\n+\nIII\n@d\nT\n+\nI\n",
+      stderr: "readtrim: line 5: malformed read: it takes more than --max-read-bytes\n"
+        + "readtrim: line 9: malformed read: it takes more than --max-read-bytes\n"
+        + report([4, 2, 0, 2, 0, 4, 4]),
+    }
+  })
+}
+
+test "malformed reads in a row each get their own reason" with scenarios {
+  with_tool(() => {
+    expect_run(
+      "junk\n@a\nACGT\nIIII\n@b\nACGT\n+\nII I\n@c\nGG\n+\nII\n",
+      "@c\nGG\n+\nII\n",
+      [
+        (1, "expected @ and a name"),
+        (2, "no + line follows its letters"),
+        (5, "it has a mark outside ! to ~"),
+      ],
+      [4, 1, 0, 3, 0, 2, 2],
+    )
+  })
+}
+
+test "an adapter that begins in the front leaves nothing" with scenarios {
+  input = "@in the front\nCCAGATCGTTCCTT\n+\nIIIIIIIIIIIIII\n"
+    + "@after it\nCCTTCCTAGATCG\n+\nABCDEFGIIIIII\n"
+  with_tool(() => {
+    expect run_command("-u 6 -a AGATCG -k 0 -m 1", input: input)
+      == CommandResult { stdout: "@after it\nT\n+\nG\n", stderr: report([2, 1, 1, 0, 2, 27, 1]) }
+  })
+}
+
+test "a run that's out of step leaves the file of --mates-out as it was" with scenarios {
+  earlier = "@old\nACGT\n+\nABCD\n"
+  with_tool(() => {
+    write_file("a.txt", "@p/1\nAACC\n+\nIIII\n@q/1\nGGTT\n+\nIIII\n")
+    write_file("b.txt", "@p/2\nTTGG\n+\nIIII\n\n@r/2\nCCAA\n+\nIIII\n")
+    write_file("second.txt", earlier)
+    expect run_command("-m 4 a.txt --mates b.txt --mates-out second.txt") == CommandResult {
+      exit_code: 2,
+      stdout: "@p/1\nAACC\n+\nIIII\n",
+      stderr: "readtrim: out of step at pair 2: the names at line 5 and mates line 6 don't match\n",
+    }
+
+    expect read_file("second.txt") == earlier
+    expect run_command("-q 0 -m 1 second.txt")
+      == CommandResult { stdout: earlier, stderr: report([1, 1, 0, 0, 0, 4, 4]) }
+  })
+}
