@@ -5,12 +5,13 @@ import io
 import system
 import ./adapters { Adapter }
 import ./destinations { Destination }
-import ./paired_runs { GivenUp, Input }
+import ./inputs { Input, ReadFailed }
+import ./paired_runs { GivenUp }
 import ./pairs { OutOfStep }
 import ./parser
 import ./parts { Plan }
 import ./quality
-import ./runs { ReadFailed }
+import ./runs
 import ./same_files { SameFile }
 import ./stream { Settings }
 import ./totals { Totals }
@@ -105,8 +106,9 @@ fn run(plan: Plan) -> u8 {
 // Returns the totals, and how to print them.
 fn trim(options: Options, plan: Plan) -> (Totals, Text) {
   settings = options.settings(options.adapter, options.cut_front)
+  input = Input.open(options.file?.path())
   mates = options.mates else {
-    counts = runs.trim(options.file?.path(), settings, plan)
+    counts = runs.trim(input, settings, plan)
     return (counts, counts.report())
   }
 
@@ -116,10 +118,14 @@ fn trim(options: Options, plan: Plan) -> (Totals, Text) {
     options.mate_adapter[..]
   }
 
-  mate_cut_front = options.mate_cut_front else options.cut_front
-  first = Input.open(:first, options.file?.path(), settings)
-  second = Input.open(:second, mates.path(), options.settings(mate_adapters, mate_cut_front))
-  (counts, pair_counts) =
-    paired_runs.trim(first, second, options.mates_out?.path(), options.singles?.path(), plan)
+  (counts, pair_counts) = paired_runs.trim(
+    input,
+    settings,
+    Input.open(mates.path()),
+    options.settings(mate_adapters, options.mate_cut_front else options.cut_front),
+    options.mates_out?.path(),
+    options.singles?.path(),
+    plan,
+  )
   (counts, "{counts.report()}\n{pair_counts.report()}")
 }

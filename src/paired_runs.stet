@@ -4,27 +4,16 @@ import cores
 import io
 import tasks
 import ./destinations { Destination }
+import ./inputs { Input }
 import ./listings { Listing }
 import ./lookouts { Lookout }
 import ./pairs { PairCounts, PairResults, Pairer, Routing, Side }
 import ./parts { Plan }
-import ./runs { ReadFailed }
+import ./runs
 import ./same_files
 import ./stream { Settings, Stream }
 import ./totals { Totals }
 import ./trays { Trays, TwoTrays }
-
-// `opened` is none for a standard input that can only be read in order.
-pub type Input { side: Side, settings: Settings, opened: (io.File, io.Stat)? }
-
-// Opens standard input if there's no path.
-pub fn Input.open(side: Side, path: Path?, settings: Settings) -> Input {
-  Input { side, settings, opened: runs.open(path) }
-}
-
-fn Input.fail_if_changed(self) {
-  if @opened is some((file, before)) and before.kind is :file { runs.fail_if_changed(file, before) }
-}
 
 // Larger listings make for fewer writes, and let one pipe run further ahead of the other.
 const parts_per_listing = 4
@@ -34,12 +23,14 @@ pub data GivenUp {}
 
 pub fn trim(
   first: Input,
+  first_settings: Settings,
   second: Input,
+  second_settings: Settings,
   mates_out: Path?,
   singles: Path?,
   plan: Plan,
 ) -> (Totals, PairCounts) {
-  same_files.fail_if_any([first.opened?.1, second.opened?.1], mates_out, singles)
+  same_files.fail_if_any(first, second, mates_out, singles)
 
   // One program may read both pipes, and open them in either order.
   (to_mates, to_singles) =
@@ -48,7 +39,7 @@ pub fn trim(
   capacity = parts_per_listing * plan.part_size
   with Trays = TwoTrays(capacity) {
     (_, counts) = tasks.all(
-      () => list_both(first, second, plan),
+      () => list_both(first, first_settings, second, second_settings, plan),
       () => {
         var finished = (Totals(), PairCounts {})
         to_mates.write(add_mates => to_singles.write(add_singles => {
@@ -68,48 +59,45 @@ pub fn trim(
   }
 }
 
-fn list_both(first: Input, second: Input, plan: Plan) {
+fn list_both(
+  first: Input,
+  first_settings: Settings,
+  second: Input,
+  second_settings: Settings,
+  plan: Plan,
+) {
   count = min(plan.core_count, 3)
   cores.each(count, core => {
     _ = tasks.all(
-      () => if core == count - 1 { list_all(first, plan) },
-      () => if core == max(count - 2, 0) { list_all(second, plan) },
+      () => if core == count - 1 { list_all(:first, first, first_settings, plan) },
+      () => if core == max(count - 2, 0) { list_all(:second, second, second_settings, plan) },
     )
   })
 }
 
-fn list_all(input: Input, plan: Plan) {
-  var reader = if input.opened is some((file, _)) { file.reader() } else { io.stdin() }
-  var trimming = Stream(input.settings)
-  is_file = input.opened?.1.kind is some(:file)
+fn list_all(side: Side, input: Input, settings: Settings, plan: Plan) {
+  var reader = input.reader(), trimming = Stream(settings)
   loop {
-    is_last = (if is_file {
-      fill(edit reader, max(trimming.wanted, plan.part_size))
+    is_last = if input is :file(_, _) {
+      input.fill(edit reader, max(trimming.wanted, plan.part_size))
     } else {
-      fill_from_pipe(edit reader, trimming.wanted)
-    }) catch cause {
-      // A Reader gives this reason both for a file that has become shorter and for a timeout.
-      if cause.reason is :busy { input.fail_if_changed() }
-      fail ReadFailed { cause }
+      fill_from_pipe(input, edit reader, trimming.wanted)
     }
 
-    var listing = trays.borrow(input.side) else return
+    var listing = trays.borrow(side) else return
     reader.skip(trimming.list(reader.buffered(), is_last, edit listing))
     has_ended = listing.final_totals is not none
-    Trays.put_back(input.side, listing)
+    Trays.put_back(side, listing)
     if has_ended { return }
   }
 }
 
-// Returns true if the input has ended.
-fn fill(edit reader: io.Reader, wanted: Size) -> Bool { reader.fill(wanted) < wanted }
-
 // Stops at the end of the unfinished read, though what's wanted may go far beyond a long one. A
 // program that writes both pipes can't get there until that read is paired.
-fn fill_from_pipe(edit reader: io.Reader, wanted: Size) -> Bool {
+fn fill_from_pipe(input: Input, edit reader: io.Reader, wanted: Size) -> Bool {
   var lookout = Lookout()
   while reader.buffered().size < wanted and not lookout.sees_end(reader.buffered()) {
-    if fill(edit reader, reader.buffered().size + 1) { return true }
+    if input.fill(edit reader, reader.buffered().size + 1) { return true }
   }
 
   false

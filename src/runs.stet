@@ -1,7 +1,8 @@
-// Trims a whole run: reads it, and writes the results.
+// Trims a run that has no mates: reads it, and writes the results.
 import cores
 import io
 import system
+import ./inputs { Input, ReadFailed }
 import ./outcomes { Outcome }
 import ./parts { Joiner, Plan }
 import ./same_files
@@ -9,77 +10,47 @@ import ./stream { Fault, Results, Settings, Stream }
 import ./totals { Counts, Totals }
 import ./turns { Dealer, Turns }
 
-// Any other io.Error comes from the output.
-pub data ReadFailed { cause: io.Error }
-
-// Reads standard input if there's no path. Only a file can be read in parts.
-pub fn trim(path: Path?, settings: Settings, plan: Plan) -> Totals {
+// Only a regular file can be read in parts.
+pub fn trim(input: Input, settings: Settings, plan: Plan) -> Totals {
   claim never uses Stdout except [write]
 
-  opened = open(path)
-  same_files.fail_if_any([opened?.1])
-  (file, before) = take opened else return trim_in_order(io.stdin(), settings)
-  if before.kind is not :file { return trim_in_order(file.into_reader(), settings) }
-
-  counts = if before.size > plan.part_size {
-    trim_in_parts(file, before.size, settings, plan)
-  } else {
-    trim_in_order(file.reader(), settings) catch ReadFailed(failure) {
-      // A Reader gives this reason both for a file that has become shorter and for a timeout.
-      if failure.cause.reason is :busy { fail_if_changed(file, before) }
-      fail failure
-    }
+  same_files.fail_if_any(input)
+  counts = match input {
+    :file(file, stat) if stat.size > plan.part_size =>
+      trim_in_parts(file, stat.size, settings, plan)
+    else => trim_in_order(input, input.reader(), settings)
   }
 
-  fail_if_changed(file, before)
+  input.fail_if_changed()
   counts
 }
 
-// Returns none for a standard input that can only be read in order.
-pub fn open(path: Path?) -> (io.File, io.Stat)? {
-  {
-    file = if path is some(name) { io.open(name) } else { try io.open_stdin() }
-    before = file.stat()
-    (file, before)
-  } catch cause {
-    fail ReadFailed { cause }
-  }
-}
-
-// This is File.fail_if_changed, whose failures couldn't be told from the output's.
-pub fn fail_if_changed(file: io.File, before: io.Stat) {
-  now = file.stat() catch cause { fail ReadFailed { cause } }
-  if now.size != before.size or now.modified != before.modified {
-    fail ReadFailed { cause: file.error(:changed) }
-  }
-}
-
-fn trim_in_order(take input: io.Reader, settings: Settings) -> Totals {
-  proved require input.position() == 0 and input.end == system.no_limit
+// The input's Reader is passed too, so that the claim can say what it holds.
+fn trim_in_order(input: Input, take reader: io.Reader, settings: Settings) -> Totals {
+  proved require reader.position() == 0 and reader.end == system.no_limit
   claim never uses files except [files.read]
   claim every contents: List<u8> {
-    if succeeds and io.holds(input.name, contents) {
+    if succeeds and io.holds(reader.name, contents) {
       io.printed() == settings.outcome(contents).output
         and result.counts() == settings.outcome(contents).counts
     }
   }
 
-  spec name = input.name
+  spec name = reader.name
   spec var written = Outcome {}
   var trimming = Stream(settings), results = Results {}
   loop {
     invariant io.printed() == written.output and written.counts == Counts {}
     invariant every contents: List<u8> {
       if io.holds(name, contents) {
-        input.position() <= contents.size
+        reader.position() <= contents.size
           and settings.outcome(contents)
-            == written.plus(trimming.outcome(contents[input.position()..]))
+            == written.plus(trimming.outcome(contents[reader.position()..]))
       }
     }
 
-    available = input.fill(trimming.wanted) catch cause { fail ReadFailed { cause } }
-    is_last = available < trimming.wanted
-    input.skip(trimming.feed(input.buffered(), is_last, edit results))
+    is_last = input.fill(edit reader, trimming.wanted)
+    reader.skip(trimming.feed(reader.buffered(), is_last, edit results))
     write(results)
     spec written = written.plus(results.outcome())
     proof stream.nothing_is_left(trimming)

@@ -71,7 +71,7 @@ test "a run is right for the file as it then is, or says that it changed" (
   before = "@r\n{"C".repeat(60)}\n+\n{"I".repeat(60)}\n".repeat(100)
   io.open_to_write("long").add(before)
   Fs.time += 1_000_000_000
-  counts = trim("long", settings, plan) catch ReadFailed(failure) {
+  counts = trim(Input.open("long"), settings, plan) catch ReadFailed(failure) {
     expect Stdout.writes_before < 0 and failure.cause.reason == :changed
     return
   }
@@ -87,7 +87,7 @@ test "a file that hasn't changed fails for the disk's own reason" with Stdout = 
   reason = each(system.FsError.all)
   Disk.read_at.answer_next(:failed(reason))
   Disk.read_at_yielding.answer_next(:failed(reason))
-  _ = trim("run", settings, plan) catch ReadFailed(failure) {
+  _ = trim(Input.open("run"), settings, plan) catch ReadFailed(failure) {
     expect failure.cause.reason == reason
     return
   }
@@ -101,7 +101,7 @@ test "a run fails just if one of its warnings was lost" (is_in_parts: Bool)
   settings = Settings { wanted: [], min_quality: 0, min_length: 1, max_read_bytes: 1000 }
   plan = Plan { core_count: 1, part_size: if is_in_parts { 2000 } else { 1 << 20 }, overlap: 400 }
   io.save("damaged", "@r\n{"C".repeat(500)}\n@empty\n+\n".repeat(10))
-  _ = trim("damaged", settings, plan) catch io.Error(_) {
+  _ = trim(Input.open("damaged"), settings, plan) catch io.Error(_) {
     expect Stderr.write returned :failed(_)
     return
   }

@@ -3,6 +3,7 @@ import file_details
 import io
 import system { FileKind, FileName }
 import unix { FileInfo }
+import ./inputs { Input }
 
 // What the file was given as, each time.
 pub data SameFile { first: Text, second: Text }
@@ -12,13 +13,19 @@ pub fn SameFile.message(self) -> Text { "{@first} and {@second} are the same fil
 // A file that's there, or else a folder and the name that one would be created under.
 data Identity { kind: FileKind, device: Int, inode: Int, new_name: FileName? = none }
 
-// `inputs` has the usual input, and then that of --mates if there is one. Either is none if it's a
-// standard input that couldn't be opened as a file.
-pub fn fail_if_any(inputs: [io.Stat?], mates_out: Path? = none, singles: Path? = none) {
-  var all = List.filled_by(inputs.size, at => (["the input", "--mates"][at], of_input(inputs[at])))
-  all.push(("standard output", of_stream("/dev/stdout")))
-  all.push(("--mates-out", of_output(mates_out)))
-  all.push(("--singles", of_output(singles)))
+pub fn fail_if_any(
+  input: Input,
+  mates: read Input? = none,
+  mates_out: Path? = none,
+  singles: Path? = none,
+) {
+  all = [
+    ("the input", of_input(input)),
+    ("--mates", if mates is some(given) { of_input(given) } else { none }),
+    ("standard output", of_stream("/dev/stdout")),
+    ("--mates-out", of_output(mates_out)),
+    ("--singles", of_output(singles)),
+  ]
   for at, (label, identity) in all {
     // A terminal, a socket or /dev/null may be shared.
     if identity?.kind is not some(:file | :pipe | :block_device) { continue }
@@ -32,8 +39,13 @@ fn of(found: io.Stat) -> Identity {
   Identity { kind: found.kind, device: found.device, inode: found.inode }
 }
 
-// Standard input may be a file even then, if it was partly read already or is open for writing too.
-fn of_input(opened: io.Stat?) -> Identity? { opened.map(of) else of_stream("/dev/stdin") }
+fn of_input(input: Input) -> Identity? {
+  match input {
+    :file(_, stat) | :special(_, stat) => of(stat)
+    // Even this may be a file, if it was partly read already or is open for writing too.
+    :stdin => of_stream("/dev/stdin")
+  }
+}
 
 // A stream works even if it can't be looked up by its path.
 fn of_stream(path: Path) -> Identity? {
