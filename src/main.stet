@@ -6,6 +6,7 @@ import system
 import ./adapters { Adapter }
 import ./destinations { Destination }
 import ./inputs { Input, ReadFailed }
+import ./messages
 import ./paired_runs { GivenUp }
 import ./pairs { OutOfStep }
 import ./parser
@@ -90,7 +91,7 @@ fn run(plan: Plan) -> u8 {
   options = cli.read<Options>("readtrim") catch e { return cli.report(e) }
   {
     (counts, report) = trim(options, plan)
-    runs.write_stderr(report)
+    messages.write_stderr(report)
     if counts.malformed > 0 { 1 } else { 0 }
   } catch e {
     match e {

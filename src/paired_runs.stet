@@ -7,9 +7,9 @@ import ./destinations { Destination }
 import ./inputs { Input }
 import ./listings { Listing }
 import ./lookouts { Lookout }
+import ./messages
 import ./pairs { PairCounts, PairResults, Pairer, Routing, Side }
 import ./parts { Plan }
-import ./runs
 import ./same_files
 import ./stream { Settings, Stream }
 import ./totals { Totals }
@@ -136,8 +136,8 @@ fn write<E>(results: PairResults, add_mates: fn([u8]) fails E, add_singles: fn([
   )
   if not results.singles.bytes().is_empty() { add_singles(results.singles.bytes()) }
   if not results.faults.is_empty() {
-    runs.write_stderr(
-      results.faults.map(((side, fault)) => runs.warning(side.line_label, fault)).join("\n")
+    messages.write_stderr(
+      results.faults.map(((side, fault)) => messages.warning(side.line_label, fault)).join("\n")
     )
   }
 }

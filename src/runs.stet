@@ -3,10 +3,11 @@ import cores
 import io
 import system
 import ./inputs { Input, ReadFailed }
+import ./messages
 import ./outcomes { Outcome }
 import ./parts { Joiner, Plan }
 import ./same_files
-import ./stream { Fault, Results, Settings, Stream }
+import ./stream { Results, Settings, Stream }
 import ./totals { Counts, Totals }
 import ./turns { Dealer, Turns }
 
@@ -104,17 +105,6 @@ fn write(results: Results) {
 
   io.with_stdout(add => add(results.output.bytes()))
   if not results.faults.is_empty() {
-    write_stderr(results.faults.map(fault => warning("line", fault)).join("\n"))
+    messages.write_stderr(results.faults.map(fault => messages.warning("line", fault)).join("\n"))
   }
-}
-
-// Adds a line break. Unlike io.print_error, it doesn't ignore a write that fails.
-pub fn write_stderr(text: Str) {
-  if Stderr.write("{text}\n") is :failed(reason) {
-    fail io.Error { path: "standard error", reason }
-  }
-}
-
-pub fn warning(line_label: Str, fault: Fault) -> Text {
-  "readtrim: {line_label} {fault.line_number}: malformed read: {fault.problem.message}"
 }
