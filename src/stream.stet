@@ -5,11 +5,11 @@ import ./listings { Listing }
 import ./outcomes { Outcome, outcome_of }
 import ./outputs { Output }
 import ./pairings { Listed }
-import ./parser { ByteLimit, Parser, Place }
+import ./parser { ByteLimit, Entry, Parser, Place }
 import ./quality { Quality }
 import ./records { Problem }
 import ./rules { Rules }
-import ./totals { Totals }
+import ./totals { Counts, Totals }
 import ./trimmer { Length, LetterCount, Trimmer }
 import ./windows { Window }
 
@@ -120,39 +120,7 @@ pub fn Stream.feed(edit self, window: [u8], is_last: Bool, edit results: Results
 
   results.output.clear()
   results.faults.clear()
-  var used: Size = 0
-  spec start = @parser.point(0)
-  spec var found = Found {}
-  while not results.is_full() {
-    spec due = outcome_of(found, @settings.rules())
-
-    invariant @parser.max_read_bytes == seen.limit and @trimmer.rules() == @settings.rules()
-    invariant seen.leads(start, found, @parser.point(used)) and results.faults.size <= max_faults
-    invariant results.outcome().output == due.output and results.outcome().warnings == due.warnings
-    invariant @trimmer.totals.counts() == (old @trimmer.totals).counts().plus(due.counts)
-
-    entry = @parser.next(window, edit used, is_last) else break
-    proof outcomes.adds_up(found, @parser.found(entry), @settings.rules())
-    spec found = found.plus(@parser.found(entry))
-    match entry {
-      :batch(_, text) => @trimmer.trim_batch(@parser.batch, text, edit results.output)
-      :well_formed(_, name) => _ = @trimmer.trim(@parser.record.named(name), edit results.output)
-      :malformed(line_number, problem) => {
-        @trimmer.count_malformed()
-        results.faults.push(Fault { line_number, problem })
-      }
-    }
-  }
-
-  prove every rest: Found {
-    outcome_of(found.plus(rest), @settings.rules())
-      == outcome_of(found, @settings.rules()).plus(outcome_of(rest, @settings.rules()))
-  } by {
-    outcomes.adds_up(found, rest, @settings.rules())
-  }
-
-  @want_more_than(if results.is_full() { 0 } else { window.size - used })
-  used
+  @collect(window, is_last, edit results)
 }
 
 // Is to a paired run what `feed` is to any other, but adds to what the listing has already.
@@ -177,47 +145,60 @@ pub fn Stream.list(edit self, window: [u8], is_last: Bool, edit listing: Listing
     }
   }
 
-  var used: Size = 0
-  spec start = @parser.point(0)
-  spec var found = Found {}
-  while not listing.is_full() {
-    invariant @parser.max_read_bytes == seen.limit and @trimmer.rules() == @settings.rules()
-    invariant seen.leads(start, found, @parser.point(used))
-    invariant listing.adds(old listing, pairings.all_listed(found.counted, @settings.rules()))
-    invariant @trimmer.totals.counts()
-      == (old @trimmer.totals).counts().plus(outcome_of(found, @settings.rules()).counts)
-
-    entry = @parser.next(window, edit used, is_last) else break
-    proof outcomes.adds_up(found, @parser.found(entry), @settings.rules())
-    spec found = found.plus(@parser.found(entry))
-    match entry {
-      :batch(line_number, text) =>
-        listing.add_batch(line_number, @parser.batch, text, edit @trimmer)
-      :well_formed(line_number, name) => {
-        listing.add_read(line_number, @parser.record.named(name), edit @trimmer)
-      }
-      :malformed(line_number, problem) => {
-        @trimmer.count_malformed()
-        listing.add_malformed(line_number, problem)
-      }
-    }
-  }
-
-  prove every rest: Found {
-    outcome_of(found.plus(rest), @settings.rules())
-      == outcome_of(found, @settings.rules()).plus(outcome_of(rest, @settings.rules()))
-  } by {
-    outcomes.adds_up(found, rest, @settings.rules())
-  }
-
+  used = @collect(window, is_last, edit listing)
   if is_last and not listing.is_full() { listing.end(@totals()) }
-  @want_more_than(if listing.is_full() { 0 } else { window.size - used })
   used
 }
 
-// An unfinished read is scanned again from its start. Doubling keeps that work linear.
-fn Stream.want_more_than(edit self, unfinished: Size) {
+// Gives the collector the window's entries until it's full, and returns how many bytes they took.
+fn Stream.collect(edit self, window: [u8], is_last: Bool, edit collector: any Collector) -> Size {
+  spec seen = Window { bytes: window, is_last, limit: old @settings.max_read_bytes }
+  spec followed = (old @settings).rules()
+  claim result <= window.size
+  claim if is_last and collector.has_room() { result == window.size }
+  claim if collector.has_room() { window.size - result < @wanted }
+  claim any found: Found {
+    collector.has_added(old collector, found, followed) and every input: List<u8> {
+      if seen.begins(input) { @has_passed(old self, found, input, input[result..]) }
+    }
+  }
+
+  var used: Size = 0
+  spec start = @parser.point(0)
+  spec var found = Found {}
+  while collector.has_room() {
+    invariant @parser.max_read_bytes == seen.limit and @trimmer.rules() == followed
+    invariant seen.leads(start, found, @parser.point(used))
+    invariant collector.has_added(old collector, found, followed)
+    invariant @trimmer.totals.counts()
+      == (old @trimmer.totals).counts().plus(outcome_of(found, followed).counts)
+
+    entry = @parser.next(window, edit used, is_last) else break
+    proof outcomes.adds_up(found, @parser.found(entry), followed)
+    spec found = found.plus(@parser.found(entry))
+    collector.add_entry(entry, @parser, edit @trimmer)
+  }
+
+  // An unfinished read is scanned again from its start. Doubling keeps that work linear.
+  unfinished = if collector.has_room() { window.size - used } else { 0 }
   @wanted = min(2 * unfinished, @parser.max_read_bytes) + 1
+
+  prove every input: List<u8> {
+    if seen.begins(input) { @has_passed(old self, found, input, input[used..]) }
+  } by {
+    outcomes.adds_up(found, windows.parsed_from(input, @parser.point(used), seen.limit), followed)
+  }
+
+  used
+}
+
+// What was due before, for `input`, is what's due for `found` and then what's due now, for `rest`.
+spec fn Stream.has_passed(self, before: Stream, found: Found, input: [u8], rest: [u8]) -> Bool {
+  // The stream keeps the totals itself.
+  written = Outcome { ..outcome_of(found, @settings.rules()), counts: Counts {} }
+  before.outcome(input) == written.plus(@outcome(rest))
+    and before.listed(input)
+      == pairings.all_listed(found.counted, @settings.rules()) + @listed(rest)
 }
 
 pub fn Stream.guess_start(edit self, text: [u8]) -> Size? {
@@ -276,4 +257,60 @@ pub fn Stream.skip(edit self, progress: Progress, edit results: Results) -> Bool
 
 pub proof fn nothing_is_left(trimming: Stream) {
   claim trimming.outcome([]) == Outcome { counts: trimming.totals().counts() }
+}
+
+// Where trimmed reads are put, which is how `feed` and `list` differ.
+trait Collector {
+  has_room(self) -> Bool
+
+  // Trims and counts the entry that the parser has just returned.
+  add_entry(edit self, entry: Entry, parsing: Parser, edit trimming: Trimmer)
+
+  // It has what it had before, and then just what's due for `found`.
+  spec has_added(self, before: Self, found: Found, followed: Rules) -> Bool
+}
+
+// Results have only what's to be printed: the kept reads in one run of bytes, and the faults.
+Results is Collector {
+  fn has_room(self) -> Bool { not @is_full() }
+
+  fn add_entry(edit self, entry: Entry, parsing: Parser, edit trimming: Trimmer) {
+    match entry {
+      :batch(_, text) => trimming.trim_batch(parsing.batch, text, edit @output)
+      :well_formed(_, name) => _ = trimming.trim(parsing.record.named(name), edit @output)
+      :malformed(line_number, problem) => {
+        trimming.count_malformed()
+        @faults.push(Fault { line_number, problem })
+      }
+    }
+  }
+
+  spec fn has_added(self, before: Results, found: Found, followed: Rules) -> Bool {
+    due = before.outcome().plus(outcome_of(found, followed))
+    @outcome().output == due.output
+      and @outcome().warnings == due.warnings
+      and @faults.size <= max(before.faults.size, max_faults)
+  }
+}
+
+// A listing has an item for every read, even a dropped one, since each has to meet its mate.
+Listing is Collector {
+  fn has_room(self) -> Bool { not @is_full() }
+
+  fn add_entry(edit self, entry: Entry, parsing: Parser, edit trimming: Trimmer) {
+    match entry {
+      :batch(line_number, text) => @add_batch(line_number, parsing.batch, text, edit trimming)
+      :well_formed(line_number, name) => {
+        @add_read(line_number, parsing.record.named(name), edit trimming)
+      }
+      :malformed(line_number, problem) => {
+        trimming.count_malformed()
+        @add_malformed(line_number, problem)
+      }
+    }
+  }
+
+  spec fn has_added(self, before: Listing, found: Found, followed: Rules) -> Bool {
+    @adds(before, pairings.all_listed(found.counted, followed))
+  }
 }
