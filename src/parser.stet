@@ -2,7 +2,7 @@
 import ./batches { Batch }
 import ./grammar { Found, State }
 import ./reads { Original }
-import ./records { Damage, Lines, Problem, Unwrapped }
+import ./records { Damage, Lines, Problem, Shape, Unwrapped }
 import ./windows { Point, Window }
 import ./wrappings
 
@@ -93,22 +93,9 @@ pub fn Parser.next(edit self, window: [u8], edit at: Size, is_last: Bool) -> Ent
     if at == window.size { return none }
 
     // In a damaged stretch, most lines would be tried in vain.
-    text = window[at..]
-    line_number = @place.line_number
-    gathered = if @place.is_in_damage { 0 } else { @batch.gather(text, @max_read_bytes) }
-    if gathered > 0 {
-      prove here.state == State { line_number: @place.line_number }
-      proof windows.leads_over_run(seen, at, @place.line_number, @batch.run)
-      prove @batch.originals(text.first_items(gathered + 64), @batch.count)
-        == @batch.run.map(wrapping => wrapping.original)
-      prove @batch.numbered(text.first_items(gathered + 64), @batch.count, line_number)
-        == wrappings.numbered(@batch.run, line_number)
-      @place.line_number += @batch.line_count
-      at += gathered
-      return :batch(line_number, text[..gathered + 64])
-    }
+    if not @place.is_in_damage and @take_batch(window, edit at) is some(entry) { return entry }
 
-    var lines = Lines(text.first_items(@max_read_bytes + 1))
+    var lines = Lines(window[at..].first_items(@max_read_bytes + 1))
     shape = @record.scan(edit lines)
     is_too_large = lines.at > @max_read_bytes
     if lines.is_at_end() and not is_too_large and not is_last { return none }
@@ -117,40 +104,90 @@ pub fn Parser.next(edit self, window: [u8], edit at: Size, is_last: Bool) -> Ent
     spec framing = grammar.framing(lines.text)
     spec step = grammar.judged(framing, lines.breaks_passed, here.state, seen.limit)
     prove seen.leads(start, step.found, Point { at: at + step.size, state: step.state })
-    damage = match shape {
-      :framed(name) if not is_too_large => {
-        flaw = @record.bad_character()
-        if flaw != :bad_mark {
-          is_doubtful = @place.doubtful_line == line_number
-          @place = Place { line_number: line_number + lines.breaks_passed }
-          at += lines.at
-          prove @place.state() == step.state
-          if flaw is some(other) { return :malformed(line_number, other) }
-          if is_doubtful { return :malformed(line_number, :doubtful_name) }
-          if name.has(0) { return :malformed(line_number, :zero_in_name) }
-          return :well_formed(line_number, name)
-        }
-
-        // It may be a space in the name of another read, which was taken for missing marks.
-        Damage { problem: :bad_mark }
+    match @judge(shape, is_too_large) {
+      :whole(entry) => {
+        @place = Place { line_number: @place.line_number + lines.breaks_passed }
+        at += lines.at
+        prove @place.state() == step.state
+        return entry
       }
-      :framed(_) => Damage { problem: :too_large }
-      :broken(found) if not is_too_large => found
-      :broken(found) => Damage { problem: :too_large, starts_like_a_read: found.starts_like_a_read }
-    }
-
-    // Only a broken record's first line is skipped, since what looked like its marks may be the
-    // next read. Its other lines are then tried in turn, and don't count again unless they start
-    // like a read.
-    is_new = damage.starts_like_a_read or not @place.is_in_damage
-    @place.is_in_damage = true
-    @place.is_skipping_line = true
-    if is_new {
-      @place.doubtful_line = damage.doubtful_line.map(below => line_number + below)
-      prove @place.state() == step.state
-      return :malformed(line_number, damage.problem)
+      :damaged(damage) => {
+        is_counted = @place.enter_damage(damage)
+        prove @place.state() == step.state
+        if is_counted { return :malformed(@place.line_number, damage.problem) }
+      }
     }
   }
+}
+
+// Does as `next` if the reads at `at` are ordinary enough for a batch, and otherwise returns none.
+inline fn Parser.take_batch(edit self, window: [u8], edit at: Size) -> Entry? {
+  spec seen = Window { bytes: window, is_last: false, limit: old @max_read_bytes }
+  proved require at <= window.size and @place.state() == State { line_number: @place.line_number }
+  claim seen.leads((old self).point(old at), @found(result), @point(at))
+  claim @max_read_bytes == old @max_read_bytes
+  claim if result is some(:batch(_, text)) {
+    @batch.is_from(text)
+  } else {
+    result is none and at == old at and @place == old @place
+  }
+
+  gathered = @batch.gather(window[at..], @max_read_bytes)
+  if gathered == 0 { return none }
+
+  line_number = @place.line_number
+  text = window[at..at + gathered + 64]
+  proof windows.leads_over_run(seen, at, line_number, @batch.run)
+  prove @batch.originals(text, @batch.count) == @batch.run.map(wrapping => wrapping.original)
+  prove @batch.numbered(text, @batch.count, line_number)
+    == wrappings.numbered(@batch.run, line_number)
+  @place.line_number += @batch.line_count
+  at += gathered
+  :batch(line_number, text)
+}
+
+type Verdict =
+  | whole(Entry)     // well-formed or not, the record is passed over by its length
+  | damaged(Damage)  // its length can't be trusted
+
+// Judges the record that was just scanned. The first reason to refuse it is the one that's given.
+inline fn Parser.judge(self, shape: Shape, is_too_large: Bool) -> Verdict {
+  from shape
+
+  if is_too_large {
+    starts_like_a_read = if shape is :broken(damage) { damage.starts_like_a_read } else { true }
+    return :damaged(Damage { problem: :too_large, starts_like_a_read })
+  }
+
+  name = match shape {
+    :framed(found) => found
+    :broken(damage) => return :damaged(damage)
+  }
+
+  // A bad mark may be a space in the name of another read, which was taken for missing marks.
+  flaw = @record.bad_character()
+  if flaw == :bad_mark { return :damaged(Damage { problem: :bad_mark }) }
+
+  line_number = @place.line_number
+  if flaw is some(problem) { return :whole(:malformed(line_number, problem)) }
+  if @place.doubtful_line == line_number { return :whole(:malformed(line_number, :doubtful_name)) }
+  if name.has(0) { return :whole(:malformed(line_number, :zero_in_name)) }
+  :whole(:well_formed(line_number, name))
+}
+
+// Gives up on the record at this line, and returns whether it counts as a read.
+//
+// Only its first line is skipped, since what looked like its marks may be the next read. Its other
+// lines are then tried in turn, and don't count again unless they start like a read.
+inline fn Place.enter_damage(edit self, damage: Damage) -> Bool {
+  is_counted = damage.starts_like_a_read or not @is_in_damage
+  @is_in_damage = true
+  @is_skipping_line = true
+  if is_counted {
+    @doubtful_line = damage.doubtful_line.map(below => @line_number + below)
+  }
+
+  is_counted
 }
 
 // Returns where the next line that may begin a record is, or the size of the text.
