@@ -1,4 +1,5 @@
 import random
+import ./samples { drawn }
 
 // One Matcher takes all of the reads, so that what one leaves in its planes could spoil the next.
 fn cuts(wanted: [Adapter], batch: [List<u8>]) -> List<Size> {
@@ -10,10 +11,6 @@ fn cuts(wanted: [Adapter], batch: [List<u8>]) -> List<Size> {
 
 fn plain_cuts(wanted: [Adapter], batch: [List<u8>]) -> List<Size> {
   batch.map(letters => adapters.plain_earliest_match(wanted, letters))
-}
-
-fn drawn(edit rng: random.Rng, alphabet: Str, size: Int) -> List<u8> {
-  List.filled_by(size, _ => alphabet[rng.below(alphabet.size)])
 }
 
 fn drawn_adapter(edit rng: random.Rng) -> Adapter {

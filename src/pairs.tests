@@ -1,7 +1,7 @@
 import random
 import tasks
 import ./plain { PairedRun }
-import ./samples
+import ./samples { keep_all }
 import ./stream { Settings, Stream }
 
 // Lists an input a little at a time.
@@ -78,7 +78,7 @@ const kinds: List<Text> = [
 ]
 
 test "every kind of read meets every other, and the end of the input" {
-  settings = Settings { wanted: [], min_quality: 0, min_length: 2, max_read_bytes: 100 }
+  settings = Settings { ..keep_all, min_length: 2, max_read_bytes: 100 }
   (has_mates_out, has_singles, capacity) = (each(false, true), each(false, true), each(1, 1000))
   inputs = kinds.flat_map(kind => kinds.map(next => kind + next))
   for first in inputs {
@@ -112,7 +112,7 @@ fn pair_count(input: [u8], settings: Settings) -> Int {
 test "memory depends on the limit for one read, and not on the inputs" {
   set_time_limit(120s)
   limit = 1 << 16
-  settings = Settings { wanted: [], min_quality: 0, min_length: 1, max_read_bytes: limit }
+  settings = Settings { ..keep_all, max_read_bytes: limit }
   repeated = each(
     "@r\nA\n",
     "@r\n+\n",

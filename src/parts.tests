@@ -1,8 +1,6 @@
 import random
 import tasks
-import ./samples
-
-const keep_all = Settings { wanted: [], min_quality: 0, min_length: 1, max_read_bytes: 1 << 24 }
+import ./samples { keep_all }
 
 fn Results.add(edit self, more: Results) {
   expect more.faults.size <= stream.max_faults
@@ -15,26 +13,31 @@ fn load(input: [u8], at: Size, edit window: [u8], edit loaded: Int) {
   loaded += window.size
 }
 
-// Checks that parts give what one window does, and returns how many bytes the joiner read itself.
-fn bytes_read_again(input: [u8], settings: Settings, part_size: Size, overlap: Size) -> Int {
-  var trimming = Stream(settings)
-  var joiner = Joiner(settings, part_size)
+// Returns the totals, and how many bytes the joiner read itself.
+fn trim_in_parts(
+  input: [u8],
+  settings: Settings,
+  part_size: Size,
+  overlap: Size,
+  write: fn(Results),
+) -> (Totals, Int) {
+  var trimming = Stream(settings), joiner = Joiner(settings, part_size), loaded = 0
   var part = Part { core: 0, results: Results {} }
-  var written = Results {}, loaded = 0
   for offset in 0..input.size by part_size {
     part.trim(edit trimming, input[offset..].first_items(part_size + overlap), offset, part_size)
-    joiner.join(
-      edit part,
-      (at, edit window) => load(input, at, edit window, edit loaded),
-      results => written.add(results),
-    )
+    joiner.join(edit part, (at, edit window) => load(input, at, edit window, edit loaded), write)
   }
 
-  counts = joiner.finish(
-    input.size,
-    (at, edit window) => load(input, at, edit window, edit loaded),
-    results => written.add(results),
-  )
+  counts =
+    joiner.finish(input.size, (at, edit window) => load(input, at, edit window, edit loaded), write)
+  (counts, loaded)
+}
+
+// Checks that parts give what one window does, and returns how many bytes the joiner read itself.
+fn bytes_read_again(input: [u8], settings: Settings, part_size: Size, overlap: Size) -> Int {
+  var written = Results {}
+  (counts, loaded) =
+    trim_in_parts(input, settings, part_size, overlap, results => written.add(results))
 
   var whole = Stream(settings), expected = Results {}, used = 0
   loop {
@@ -87,18 +90,6 @@ test "a window that grew for a long read doesn't pile up the faults after it" {
   _ = bytes_read_again(input, keep_all, each(5000, 30_000), 100)
 }
 
-// Trims the input in parts, and keeps none of what's written.
-fn totals_of(input: [u8], settings: Settings, part_size: Size) -> Totals {
-  var trimming = Stream(settings), joiner = Joiner(settings, part_size), loaded = 0
-  var part = Part { core: 0, results: Results {} }
-  for offset in 0..input.size by part_size {
-    part.trim(edit trimming, input[offset..].first_items(part_size + 100), offset, part_size)
-    joiner.join(edit part, (at, edit window) => load(input, at, edit window, edit loaded), _ => {})
-  }
-
-  joiner.finish(input.size, (at, edit window) => load(input, at, edit window, edit loaded), _ => {})
-}
-
 test "memory depends on the limit for one read, and not on the input" {
   set_time_limit(120s)
   limit = 1 << 19
@@ -110,9 +101,9 @@ test "memory depends on the limit for one read, and not on the input" {
     each("@r\nA\n", "@r\nACGTACGT\n+\nIIIIIIII\n", long, "@huge\n{"A".repeat(8 * limit)}\n")
   count = (8 * limit).ceil_div(repeated.size)
   input = long + repeated.repeat(count)
-  counts = tasks.isolated(
+  (counts, _) = tasks.isolated(
     limits: tasks.Limits { memory: 4 * limit },
-    () => totals_of(input, settings, 4096),
+    () => trim_in_parts(input, settings, 4096, 100, _ => {}),
   )
   expect counts.reads == 1 + count
 }

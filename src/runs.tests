@@ -1,6 +1,9 @@
 import system { FakeDisk, FakeStdout }
 import unix { FakeStderr }
 import ./plain
+import ./samples { keep_all }
+
+const small_reads = Settings { ..keep_all, max_read_bytes: 1000 }
 
 fn disk_with_run() -> FakeDisk {
   var disk = FakeDisk.new()
@@ -66,28 +69,26 @@ test "a run is right for the file as it then is, or says that it changed" (
   moment: u8,
   is_in_parts: Bool,
 ) with Stdout = Meddler(change, moment % 8), Stderr = FakeStderr {} {
-  settings = Settings { wanted: [], min_quality: 0, min_length: 1, max_read_bytes: 1000 }
   plan = Plan { core_count: 1, part_size: if is_in_parts { 2000 } else { 1 << 20 }, overlap: 400 }
   before = "@r\n{"C".repeat(60)}\n+\n{"I".repeat(60)}\n".repeat(100)
   io.open_to_write("long").add(before)
   Fs.time += 1_000_000_000
-  counts = trim(Input.open("long"), settings, plan) catch ReadFailed(failure) {
+  counts = trim(Input.open("long"), small_reads, plan) catch ReadFailed(failure) {
     expect Stdout.writes_before < 0 and failure.cause.reason == :changed
     return
   }
 
-  (stdout, stderr) = plain.run(io.read("long"), settings)
+  (stdout, stderr) = plain.run(io.read("long"), small_reads)
   expect Stdout.printed == stdout.bytes
   expect concat([Stderr.bytes, counts.report(), "\n"]) == stderr.bytes
 }
 
 test "a file that hasn't changed fails for the disk's own reason" with Stdout = FakeStdout {} {
-  settings = Settings { wanted: [], min_quality: 0, min_length: 1, max_read_bytes: 1000 }
   plan = Plan { core_count: 1, part_size: each(100, 1 << 20), overlap: 40 }
   reason = each(system.FsError.all)
   Disk.read_at.answer_next(:failed(reason))
   Disk.read_at_yielding.answer_next(:failed(reason))
-  _ = trim(Input.open("run"), settings, plan) catch ReadFailed(failure) {
+  _ = trim(Input.open("run"), small_reads, plan) catch ReadFailed(failure) {
     expect failure.cause.reason == reason
     return
   }
@@ -98,10 +99,9 @@ test "a file that hasn't changed fails for the disk's own reason" with Stdout = 
 // Nothing provides Stderr here, so any of its writes may fail.
 test "a run fails just if one of its warnings was lost" (is_in_parts: Bool)
     with Stdout = FakeStdout {} {
-  settings = Settings { wanted: [], min_quality: 0, min_length: 1, max_read_bytes: 1000 }
   plan = Plan { core_count: 1, part_size: if is_in_parts { 2000 } else { 1 << 20 }, overlap: 400 }
   io.save("damaged", "@r\n{"C".repeat(500)}\n@empty\n+\n".repeat(10))
-  _ = trim(Input.open("damaged"), settings, plan) catch io.Error(_) {
+  _ = trim(Input.open("damaged"), small_reads, plan) catch io.Error(_) {
     expect Stderr.write returned :failed(_)
     return
   }

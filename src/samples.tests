@@ -4,9 +4,12 @@ import random { Rng }
 import ./adapters { Adapter }
 import ./stream { Settings }
 
+// Nothing is cut off, and no read with a letter is dropped.
+pub const keep_all = Settings { wanted: [], min_quality: 0, min_length: 1, max_read_bytes: 1 << 24 }
+
 fn one_of(edit rng: Rng, choices: [Int]) -> Int { choices[rng.below(choices.size)] }
 
-fn drawn(edit rng: Rng, alphabet: Str, size: Int) -> List<u8> {
+pub fn drawn(edit rng: Rng, alphabet: Str, size: Int) -> List<u8> {
   List.filled_by(size, _ => alphabet[rng.below(alphabet.size)])
 }
 
@@ -75,18 +78,31 @@ fn damage(edit rng: Rng, edit record: List<u8>) {
   }
 }
 
-pub fn drawn_run(edit rng: Rng, wanted: [Adapter], count: Int) -> Text {
+// Now and then the shape changes. About one record is damaged in every so many, which is one of
+// `fault_spacings`.
+fn drawn_records(
+  edit rng: Rng,
+  count: Int,
+  fault_spacings: [Int],
+  draw: fn(edit Rng, Shape, Int) -> List<u8>,
+) -> Text {
   reads_per_shape = one_of(edit rng, [1, 8, 1000])
-  reads_per_fault = one_of(edit rng, [2, 10, 1000])
+  reads_per_fault = one_of(edit rng, fault_spacings)
   var run = List<u8>(), shape = drawn_shape(edit rng)
-  for _ in 0..count {
+  for number in 0..count {
     if rng.below(reads_per_shape) == 0 { shape = drawn_shape(edit rng) }
-    var record = drawn_record(edit rng, shape, wanted)
+    var record = draw(edit rng, shape, number)
     if rng.below(reads_per_fault) == 0 { damage(edit rng, edit record) }
     run.extend(record)
   }
 
   run.utf8_lossy()
+}
+
+pub fn drawn_run(edit rng: Rng, wanted: [Adapter], count: Int) -> Text {
+  drawn_records(edit rng, count, [2, 10, 1000], (edit source, shape, _) => {
+    drawn_record(edit source, shape, wanted)
+  })
 }
 
 // Its only damage is one stretch of zeros.
@@ -101,18 +117,10 @@ pub fn drawn_run_with_zeros(edit rng: Rng, count: Int) -> Text {
 }
 
 fn drawn_mates(edit rng: Rng, wanted: [Adapter], count: Int, suffix: Str) -> Text {
-  reads_per_shape = one_of(edit rng, [1, 8, 1000])
-  reads_per_fault = one_of(edit rng, [10, 1000])
-  var run = List<u8>(), shape = drawn_shape(edit rng)
-  for number in 0..count {
-    if rng.below(reads_per_shape) == 0 { shape = drawn_shape(edit rng) }
-    var record = concat(["@p{number}", ["", suffix][rng.below(2)], [" ", "\t"][rng.below(2)]])
-    record.extend(drawn_record(edit rng, shape, wanted))
-    if rng.below(reads_per_fault) == 0 { damage(edit rng, edit record) }
-    run.extend(record)
-  }
-
-  run.utf8_lossy()
+  drawn_records(edit rng, count, [10, 1000], (edit source, shape, number) => {
+    front = concat(["@p{number}", ["", suffix][source.below(2)], [" ", "\t"][source.below(2)]])
+    front + drawn_record(edit source, shape, wanted)
+  })
 }
 
 // The two inputs are in step, unless damage or an extra read at the end spoils that.

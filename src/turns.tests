@@ -1,4 +1,4 @@
-import ./stream { Settings }
+import ./samples { keep_all }
 
 type Core = Int where 0 <= it < 3
 
@@ -28,8 +28,7 @@ fn step(edit dealer: Dealer, core: Core, take work: Work, edit written: List<Int
 // The joiner makes up for a part that's lost or late, so no test of the output would notice one.
 test "each part gets one turn, in order, however the cores take their steps" (order: List<Core>) {
   plan = Plan { core_count: 3, part_size: 1, overlap: 0 }
-  settings = Settings { wanted: [], min_quality: 0, min_length: 1, max_read_bytes: 1 }
-  var dealer = Dealer(9, plan, Joiner(settings, 1)), written = List<Int>()
+  var dealer = Dealer(9, plan, Joiner(keep_all, 1)), written = List<Int>()
   var works = List.filled_by(3, _ => Work.idle)
   for core in order + List.filled_by(90, at => Core(at % 3)) {
     works[core] = step(edit dealer, core, replace(edit works[core], :idle), edit written)

@@ -2,7 +2,8 @@
 import server/scenarios { CommandResult, run_command }
 import ../main { sample, trimmed_sample, with_tool }
 import ../plain { report }
-import ../stream { Settings }
+import ../samples { keep_all }
+import ../stream
 import ./helpers { arguments_for, expect_run, wrong_length }
 
 test "a malformed read is reported, and the run goes on" with scenarios {
@@ -45,13 +46,12 @@ test "--max-read-bytes counts a read's name and the blank lines after it" with s
 }
 
 test "no read is lost where the results fill up with faults" with scenarios {
-  settings = Settings { wanted: [], min_quality: 0, min_length: 1, max_read_bytes: 1 << 24 }
   count = stream.max_faults + each(-1, 0, 1)
 
   // The first read takes all the rest for its marks, so no fault is found until the input ends.
   input = "@r\n{"A".repeat(4 * count)}\n+\n{"@r\nA\n".repeat(count - 1)}@last\nA\n+\nI\n"
   with_tool(() => {
-    run = run_command(arguments_for(settings), input: input)
+    run = run_command(arguments_for(keep_all), input: input)
     expect run.exit_code == 1 and run.stdout == "@last\nA\n+\nI\n"
     expect run.stderr.count("malformed read") == count
     expect run.stderr.ends_with(report([count + 1, 1, 0, count, 0, 1, 1]))

@@ -2,6 +2,7 @@
 import server/scenarios { CommandResult, read_file, run_command, write_file }
 import ../main { run_in_small_parts, sample, with_tool }
 import ../plain { pairs_report, report }
+import ../samples { keep_all }
 import ../stream { Settings }
 import ./helpers { arguments_for }
 
@@ -66,7 +67,7 @@ test "a run that would use one file twice is refused, and writes nothing" with s
 }
 
 test "on a failing disk, a paired run is right or says that it failed" with scenarios {
-  settings = Settings { wanted: [], min_quality: 0, min_length: 2, max_read_bytes: 1000 }
+  settings = Settings { ..keep_all, min_length: 2, max_read_bytes: 1000 }
   first = "@p/1\nAC\n+\nII\n@q/1\nG\n+\nI\n".repeat(30)
   second = "@p/2\nTT\n+\nII\n@q/2\nCC\n+\nII\n".repeat(30)
   made = plain.run_paired(first, settings, second, settings, true, true)

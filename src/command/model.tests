@@ -3,7 +3,7 @@ import random
 import server/scenarios { CommandResult, run_command }
 import ../main { with_tool }
 import ../plain { report }
-import ../samples
+import ../samples { drawn }
 
 // A model of the trimming rules in README.md, which calls none of the program's code.
 data Model {
@@ -53,10 +53,6 @@ fn Model.run(self, batch: [(Text, Text)]) -> CommandResult {
   CommandResult { stdout, stderr: report(counts) }
 }
 
-fn drawn(edit rng: random.Rng, alphabet: Str, size: Int) -> Text {
-  List.filled_by(size, _ => alphabet[rng.below(alphabet.size)]).utf8_lossy()
-}
-
 fn wrapped(text: Str, width: Int) -> Text {
   text.bytes.chunks(width).map(line => line.utf8_lossy()).join("\n")
 }
@@ -64,7 +60,7 @@ fn wrapped(text: Str, width: Int) -> Text {
 test "the whole command agrees with the model" (seed: u64) with scenarios {
   var rng = random.new(seed)
   model = Model {
-    adapter: drawn(edit rng, "ACGT", 6 + rng.below(6)),
+    adapter: drawn(edit rng, "ACGT", 6 + rng.below(6)).utf8_lossy(),
     mismatches: rng.below(5),
     min_overlap: 1 + rng.below(6),
     cut_front: samples.drawn_cut_front(edit rng),
@@ -74,8 +70,8 @@ test "the whole command agrees with the model" (seed: u64) with scenarios {
 
   var batch = List<(Text, Text)>(), input = ""
   for number in 0..20 {
-    letters = drawn(edit rng, "AACCGGTTN", rng.below([30, 300][number % 2]))
-    marks = drawn(edit rng, "!+5@@AI~", letters.size)
+    letters = drawn(edit rng, "AACCGGTTN", rng.below([30, 300][number % 2])).utf8_lossy()
+    marks = drawn(edit rng, "!+5@@AI~", letters.size).utf8_lossy()
     input.add("@r{number}\n{wrapped(letters, 1 + rng.below(80))}\n")
     input.add("+\n{wrapped(marks, 1 + rng.below(80))}\n")
     batch.push((letters, marks))
