@@ -1,17 +1,10 @@
 #!/bin/sh
 # Gives the built program, $PROGRAM, large paired runs through files and named pipes.
 set -eu
+. "$(dirname "$0")/helpers.sh"
 
 # A run that's stuck on a pipe fails the test.
 trim() { timeout 60 "$PROGRAM" -m 20 "$@"; }
-
-expect_exit() {
-  expected_code=$1
-  shift
-  code=0
-  "$@" 2> err || code=$?
-  [ $code = "$expected_code" ] || { echo "$*: exited with $code, and said: $(tail err)" >&2; exit 1; }
-}
 
 # One program writes both inputs, a read to each in turn. Second reads are much the shorter.
 cat > make.awk <<'END'
@@ -39,7 +32,7 @@ END
 awk -v firsts=a -v seconds=b -f make.awk
 
 # Each of these reads is larger than a pipe holds, so neither output can be written all at once.
-head -c 3000000 /dev/zero | tr '\0' C > letters
+repeated C 3000000 > letters
 for n in 1 2; do printf '@p%s\n%s\n+\n%s\n' $n "$(cat letters)" "$(cat letters)"; done > long_a
 tr C G < long_a > long_b
 mkfifo pipe_a pipe_b pipe_1 pipe_2 pipe_singles

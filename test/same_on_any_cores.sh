@@ -1,10 +1,10 @@
 #!/bin/sh
-# Gives the built program, $PROGRAM, files that are large enough to be trimmed on several cores.
+# Checks that the built program, $PROGRAM, gives the same from a large file on any number of cores
+# as from a pipe, and that the cores wait for a slow output and stop at one that fails.
 set -eu
+. "$(dirname "$0")/helpers.sh"
 
 trim() { "$PROGRAM" -a AGATCGGAAGAGC "$@"; }
-
-repeated() { head -c "$2" /dev/zero | tr '\0' "$1"; }
 
 # Prints wrapped reads with numbered names and several sizes. One in 5,000 has a mark too few.
 numbered_reads() {
@@ -36,18 +36,15 @@ lost_names() {
 } > run
 
 # A pipe is read in order on one core. The exit code of 1 is for the malformed reads.
-code=0
-cat run | trim > expected 2> expected_err || code=$?
-[ $code = 1 ]
+cat run | expect_exit 1 trim > expected
+mv err expected_err
 grep -qx 'total  *440002' expected_err
 grep -qx 'malformed  *40081' expected_err
 [ "$(grep -c 'its name may be the marks' expected_err)" = 20000 ]
 [ "$(grep -c @marks expected)" = 0 ]
 
 expect_same() {
-  code=0
-  trim "$@" > out 2> err || code=$?
-  [ $code = 1 ]
+  expect_exit 1 trim "$@" > out
   cmp expected out
   cmp expected_err err
 }
@@ -65,8 +62,6 @@ trim run 2> err | { sleep 1; cmp expected -; }
 { trim run 2> err || echo $? > code; } | head -n 1 > out
 [ "$(cat code)" = 141 ]
 if [ -e /dev/full ]; then
-  code=0
-  trim run > /dev/full 2> err || code=$?
-  [ $code = 3 ]
+  expect_exit 3 trim run > /dev/full
   grep -q "can't write the output" err
 fi

@@ -1,11 +1,10 @@
 #!/bin/sh
-# Pipes large and hostile inputs through the built program, $PROGRAM.
+# Checks what the built program, $PROGRAM, makes of a million reads, of reads at and over the limit
+# on their size, and of long stretches of damage.
 set -eu
+. "$(dirname "$0")/helpers.sh"
 
 adapter=AGATCGGAAGAGC
-
-# Prints a character a number of times.
-repeated() { head -c "$2" /dev/zero | tr '\0' "$1"; }
 
 # Takes the total, kept, dropped and malformed counts that the last run should have printed.
 expect_totals() {
@@ -16,9 +15,7 @@ expect_totals() {
 # Runs the program on input that has a malformed read, and then on one good read.
 trim_damaged() {
   printf '@good\nCC\n+\nII\n' > good
-  code=0
-  cat - good | "$PROGRAM" -a $adapter -m 1 > out 2> err || code=$?
-  [ "$code" = 1 ]
+  cat - good | expect_exit 1 "$PROGRAM" -a $adapter -m 1 > out
   cmp good out
 }
 

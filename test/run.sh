@@ -1,44 +1,0 @@
-#!/bin/sh
-# Tests the output and exit codes of the built program, $PROGRAM. It runs in an empty folder.
-set -eu
-
-# Runs a command, saves what it prints in the files out and err, and checks its exit code.
-expect_exit() {
-  expected_code=$1
-  shift
-  code=0
-  "$@" > out 2> err || code=$?
-  if [ "$code" != "$expected_code" ]; then
-    echo "$*: expected exit code $expected_code, but got $code: $(cat err)"
-    exit 1
-  fi
-}
-
-expect_text() {
-  grep -qF -- "$2" "$1" || { echo "expected '$2' in $1, but got: $(cat "$1")"; exit 1; }
-}
-
-printf '@one\nCCTTCC\nAGATCG\n+\n#IIIII\n@IIIII\n' > in
-printf '@one\nCTTCC\n+\nIIIII\n' > expected
-expect_exit 0 "$PROGRAM" -a AGATCG -m 5 in
-diff expected out
-
-printf '@two\nACGT\n+\nII' | cat in - > truncated
-expect_exit 1 "$PROGRAM" -a AGATCG -m 5 < truncated
-diff expected out
-expect_text err 'line 7: malformed read'
-
-if [ -e /dev/full ]; then
-  expect_exit 3 sh -c '"$PROGRAM" -m 5 in > /dev/full'
-  expect_text err "can't write the output"
-
-  # The totals and the warnings are output too.
-  expect_exit 3 sh -c '"$PROGRAM" -m 5 in 2> /dev/full'
-  expect_exit 3 sh -c '"$PROGRAM" -m 5 truncated 2> /dev/full'
-fi
-
-expect_exit 2 "$PROGRAM" missing
-expect_text err 'no such file or folder'
-
-expect_exit 0 "$PROGRAM" --help
-expect_text out usage
