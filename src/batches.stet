@@ -2,23 +2,27 @@
 // searched together. It stops at anything unusual, and leaves that to records.stet.
 import masks
 import ./grammar { Counted }
-import ./layouts { Layout, block_at, max_letters, prefetch_distance }
+import ./layouts { Block, Layout, block_at, block_size, max_letters, prefetch_distance }
 import ./reads { Original, Piece, Read }
 import ./wrappings { Wrapping }
 
-pub const max_reads = max_letters / 64
+pub const max_reads = max_letters / block_size
 
 // A block may be loaded or stored this far beyond a batch's letters or marks.
-const slack = 256
+const slack = 4 * block_size
+
+// `write` copies names from the text in whole blocks, so it may load this far beyond the last read.
+pub const text_margin = block_size
 
 pub type ReadCount = Int where 0 <= it <= max_reads
 pub type Position = Int where 0 <= it <= max_letters
 
-// Each read's letters and marks begin a block of 64 bytes. The bytes between reads mean nothing.
-// The marks come after one spare block, so that the 64 before any position can be loaded.
+// Each read's letters and marks begin a block. The bytes between reads mean nothing.
 pub type Batch {
   pub readonly letters: [u8; max_letters + slack] = [0; max_letters + slack],
-  pub readonly marks: [u8; 64 + max_letters + slack] = [0; 64 + max_letters + slack],
+
+  // One spare block comes first, for `marks_before`.
+  padded_marks: [u8; block_size + max_letters + slack] = [0; block_size + max_letters + slack],
 
   // For each read, where its letters are, and where its `@` and name are in the input.
   pub readonly places: [Piece; max_reads] = [Piece { start: 0, end: 0 }; max_reads],
@@ -39,8 +43,14 @@ pub type Batch {
 
 pub fn Batch.new() -> Batch { Batch {} }
 
+// Each mark is at the same position as its letter.
+pub inline fn Batch.marks(self) -> [u8] { @padded_marks[block_size..] }
+
+// The block of marks that ends just before a position, even if that's near the batch's start.
+pub inline fn Batch.marks_before(self, end: Position) -> Block { block_at(@padded_marks, end) }
+
 // Replaces the batch with well-formed reads from the start of the text, and returns how many bytes
-// they took. It may take none, and leaves at least 64 bytes after any that it takes.
+// they took. It may take none, and leaves at least `text_margin` bytes after any that it takes.
 pub fn Batch.gather(edit self, text: [u8], max_read_bytes: Size) -> Size {
   claim result <= text.size and @holds(text[..result], @count, max_read_bytes)
   claim @line_count == grammar.line_count(text[..result])
@@ -71,7 +81,7 @@ simd fn Batch.gather_alike(edit self, text: [u8], start: Size, max_read_bytes: S
   size = @layout.letter_count
   if size == 0 { return start }
 
-  stride = (size + 63) / 64 * 64
+  stride = (size + block_size - 1) / block_size * block_size
   max_heading_bytes = max_read_bytes - @layout.size
   var at = start, count = @count, filled = @filled, lines = @line_count
   while filled + stride <= max_letters {
@@ -86,7 +96,7 @@ simd fn Batch.gather_alike(edit self, text: [u8], start: Size, max_read_bytes: S
     if not @layout.unwrap(
       text[newline + 1..],
       edit @letters[filled..],
-      edit @marks[64 + filled..],
+      edit @padded_marks[block_size + filled..],
     ) {
       break
     }
@@ -101,7 +111,7 @@ simd fn Batch.gather_alike(edit self, text: [u8], start: Size, max_read_bytes: S
       original: Original {
         name: text[at + 1..heading_end],
         letters: @letters[filled..filled + size],
-        marks: @marks[64 + filled..64 + filled + size],
+        marks: @marks()[filled..filled + size],
       },
       after_name: text[heading_end..newline + 1],
       letter_lines: @layout.letter_lines(body),
@@ -138,7 +148,7 @@ inline fn find_newline(text: [u8], from: Size) -> Size? {
   }
 
   var at = from
-  while at + 64 <= text.size {
+  while at + block_size <= text.size {
     block = block_at(text, at)
     stops = masks.bitmask_x64(lane => (block[lane] == '\n') | (block[lane] == 0))
     if stops != 0 {
@@ -146,7 +156,7 @@ inline fn find_newline(text: [u8], from: Size) -> Size? {
       return if text[stop] == '\n' { stop } else { none }
     }
 
-    at += 64
+    at += block_size
   }
 
   none
@@ -158,7 +168,7 @@ pub fn Batch.read_in(self, index: Size, text: [u8]) -> Read {
   Read {
     name: text[@headings[index].start + 1..@headings[index].end],
     letters: @letters[start..end],
-    marks: @marks[64 + start..64 + end],
+    marks: @marks()[start..end],
   }
 }
 
@@ -177,7 +187,7 @@ pub spec fn Batch.holds(self, text: [u8], count: Int, limit: Int) -> Bool {
         and @lines_before[index] == grammar.line_count(wrappings.text_of(@run[..index]))
         and text[heading.start + 1..heading.end] == wrapping.original.name
         and @letters[place.start..place.end] == wrapping.original.letters
-        and @marks[64 + place.start..64 + place.end] == wrapping.original.marks
+        and @marks()[place.start..place.end] == wrapping.original.marks
     }
 }
 
@@ -208,7 +218,7 @@ pub spec fn Batch.original(self, index: Int, text: [u8]) -> Original {
       []
     },
     letters: @letters[start..end],
-    marks: @marks[64 + start..64 + end],
+    marks: @marks()[start..end],
   }
 }
 
@@ -249,7 +259,7 @@ pub simd fn Batch.write(self, pieces: [Kept], text: [u8], edit room: [u8]) -> Si
     // Whatever a piece's blocks spill beyond `at`, the next piece writes over.
     invariant at <= room.size and room[..at] == @written(pieces[..done], text)
 
-    for block in 0..5 { room.prefetch(at + prefetch_distance + 64 * block) }
+    for block in 0..5 { room.prefetch(at + prefetch_distance + block_size * block) }
     at = @write_piece(piece, text, edit room, at)
   }
 
@@ -265,7 +275,7 @@ inline fn Batch.write_piece(self, piece: Kept, text: [u8], edit room: [u8], star
   at = put_newline(edit room, at)
   at = put_blocks<3>(@letters, piece.start, piece.size, edit room, at)
   at = put_plus_line(edit room, at)
-  at = put_blocks<3>(@marks, 64 + piece.start, piece.size, edit room, at)
+  at = put_blocks<3>(@marks(), piece.start, piece.size, edit room, at)
   put_newline(edit room, at)
 }
 
@@ -283,11 +293,11 @@ pub spec fn Batch.written_for(self, piece: Kept, text: [u8]) -> [u8] {
     + ['\n']
     + @letters[piece.start..end]
     + ['\n', '+', '\n']
-    + @marks[64 + piece.start..64 + end]
+    + @marks()[piece.start..end]
     + ['\n']
 }
 
-pub const overshoot = 3 * 64
+pub const overshoot = 3 * block_size
 const plus_line = "\n+\n_".bytes.load_le32(0)
 
 // This and the next two write at `at`, and return where what they wrote ends.
@@ -315,16 +325,18 @@ inline fn put_blocks<blocks>(from: [u8], start: Size, size: Size, edit to: [u8],
     and start + size <= from.size
     and to[..result] == (old to)[..at] + from[start..start + size]
 
-  source = from[start..start + 64 * blocks]
-  edit target = to[at..at + 64 * blocks]
+  source = from[start..start + block_size * blocks]
+  edit target = to[at..at + block_size * blocks]
   for block in 0..blocks {
-    target[64 * block..64 * block + 64].copy_from(block_at(source, 64 * block))
+    target[block_size * block..block_size * block + block_size].copy_from(
+      block_at(source, block_size * block)
+    )
   }
 
-  var done = 64 * blocks
+  var done = block_size * blocks
   while done < size {
-    to[at + done..at + done + 64].copy_from(block_at(from, start + done))
-    done += 64
+    to[at + done..at + done + block_size].copy_from(block_at(from, start + done))
+    done += block_size
   }
 
   at + size

@@ -14,10 +14,13 @@ const plus_or_name = ascii_set("+@")
 // How far ahead input and output are brought into the nearest cache, in bytes.
 pub const prefetch_distance = 1024
 
-pub type Block = [u8; 64]
+// How many bytes are loaded, checked or copied at once. A u64 has a bit for each.
+pub const block_size = 64
+
+pub type Block = [u8; block_size]
 pub type LetterCount = Int where 0 <= it <= max_letters
 
-// Up to 64 bytes of a line of letters and its break. The line of marks has the same shape.
+// Up to a block of a line of letters and its break. The line of marks has the same shape.
 data Stretch {
   is_letter: Block,  // 0xff for each letter
   is_break: Block,   // 0xff for each byte of the line break
@@ -111,7 +114,7 @@ inline fn add_line(edit stretches: List<Stretch>, size: Int, break_size: Int, fr
         proof_only(Line { number: lines, end: size - offset, break_size }),
       )
     )
-    offset += 64
+    offset += block_size
   }
 }
 
@@ -127,11 +130,11 @@ inline fn Stretch.new(
   proved require 1 <= break_size <= 2 and end + break_size > 0
   claim result.has_its_masks() and result.line == line and result.from == from and result.to == to
 
-  letters_end = u8(end.clamp(0, 64))
-  break_end = u8(min(end + break_size, 64))
-  newline_at = u8(min(end + break_size - 1, 64))
-  var is_letter = [u8(0); 64], is_break = [u8(0); 64], breaks = [u8(0); 64]
-  for lane in 0..64 {
+  letters_end = u8(end.clamp(0, block_size))
+  break_end = u8(min(end + break_size, block_size))
+  newline_at = u8(min(end + break_size - 1, block_size))
+  var is_letter = [u8(0); block_size], is_break = [u8(0); block_size], breaks = [u8(0); block_size]
+  for lane in 0..block_size {
     is_letter[lane] = if u8(lane) < letters_end { 0xff } else { 0 }
     is_break[lane] = if u8(lane) < break_end { ~is_letter[lane] } else { 0 }
     breaks[lane] = if u8(lane) == newline_at { '\n' } else { '\r' }
@@ -144,17 +147,17 @@ inline fn Stretch.new(
 const letters_by_low_bits: [u8; 16] = [0, 'a', 0, 'c', 't', 0, 0, 'g', 0, 0, 0, 0, 0, 0, 'n', 0]
 
 // Returns whether the text begins with well-formed letters and marks in this layout, followed by
-// another read and at least 63 more bytes. If so they're copied, with up to 64 stray bytes after
-// them.
+// at least a block that begins with `@`. If so they're copied, with up to a block of stray bytes
+// after them.
 pub inline fn Layout.unwrap(self, text: [u8], edit letters: [u8], edit marks: [u8]) -> Bool {
   proved require @letter_count > 0
   claim if result { @holds(text, letters, marks) }
 
-  if text.size < Int(@size) + 64 or text[@size] != '@' { return false }
+  if text.size < Int(@size) + block_size or text[@size] != '@' { return false }
   if text.load_le32(@plus_at) & @plus_mask != @plus_line { return false }
 
   mark_text = text[@marks_at..]
-  var faults = [u8(0); 64]
+  var faults = [u8(0); block_size]
   for done, stretch in @stretches {
     spec so_far = reach(@stretches, done)
 
@@ -170,8 +173,8 @@ pub inline fn Layout.unwrap(self, text: [u8], edit letters: [u8], edit marks: [u
     mark_text.prefetch(Int(stretch.from) + prefetch_distance)
     letter = block_at(text, stretch.from)
     mark = block_at(mark_text, stretch.from)
-    letters[stretch.to..stretch.to + 64].copy_from(letter)
-    marks[stretch.to..stretch.to + 64].copy_from(mark)
+    letters[stretch.to..stretch.to + block_size].copy_from(letter)
+    marks[stretch.to..stretch.to + block_size].copy_from(mark)
     stretch.check(letter, mark, edit faults)
     proof if is_clear(faults) {
       copies_stretch(stretch, so_far, text, earlier_letters, letters)
@@ -187,10 +190,11 @@ pub inline fn Layout.unwrap(self, text: [u8], edit letters: [u8], edit marks: [u
 inline fn Stretch.check(self, letter: Block, mark: Block, edit faults: Block) {
   proved require @has_its_masks()
   claim if is_clear(faults) {
-    is_clear(old faults) and every lane in 0..64 { @accepts(lane, letter[lane], mark[lane]) }
+    is_clear(old faults)
+      and every lane in 0..block_size { @accepts(lane, letter[lane], mark[lane]) }
   }
 
-  for lane in 0..64 {
+  for lane in 0..block_size {
     faults[lane] |= fault(
       letter[lane],
       mark[lane],
@@ -212,7 +216,7 @@ inline fn fault(letter: u8, mark: u8, is_letter: u8, is_break: u8, line_break: u
 }
 
 pub inline fn block_at(bytes: [u8], at: Size) -> Block {
-  var block = [u8(0); 64]
-  block.copy_from(bytes[at..at + 64])
+  var block = [u8(0); block_size]
+  block.copy_from(bytes[at..at + block_size])
   block
 }

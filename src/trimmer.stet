@@ -2,7 +2,7 @@
 import masks
 import ./adapters { Adapter }
 import ./batches { Batch, Kept, Position, max_reads }
-import ./layouts { block_at }
+import ./layouts { block_size }
 import ./matcher { Matcher }
 import ./outputs { Output }
 import ./quality { Quality }
@@ -157,7 +157,7 @@ proof fn piece_follows_rules(followed: Rules, batch: Batch, text: [u8], cut: Int
   require cut == place.start + followed.cut(original), start <= piece.start
   require quality.is_reliable_piece(
     Piece { start: piece.start - start, end: piece.start + piece.size - start },
-    batch.marks[64 + start..64 + cut],
+    batch.marks()[start..cut],
     followed.min_quality,
   )
 
@@ -172,25 +172,25 @@ proof fn piece_follows_rules(followed: Rules, batch: Batch, text: [u8], cut: Int
   }
 }
 
-// Usually the first letter is reliable, and so is one of the last 64 before the cut. The positions
-// are in the batch's letters, and its marks are one block further on.
+// Usually the first letter is reliable, and so is one in the last block before the cut. The
+// positions are in the batch.
 inline fn reliable_piece_in(batch: Batch, start: Size, cut: Position, minimum: Quality) -> Piece {
   require start <= cut
   claim start <= result.start
     and quality.is_reliable_piece(
       Piece { start: result.start - start, end: result.end - start },
-      batch.marks[64 + start..64 + cut],
+      batch.marks()[start..cut],
       minimum,
     )
 
   lowest_mark = u8(minimum) + '!'
-  last_marks = block_at(batch.marks, cut)
+  last_marks = batch.marks_before(cut)
   unreliable = masks.bitmask_x64(at => last_marks[at] >= lowest_mark).leading_zeros()
-  if unreliable < 64 and batch.marks[64 + start] >= lowest_mark {
+  if unreliable < block_size and batch.marks()[start] >= lowest_mark {
     return Piece { start, end: max(cut - unreliable, start) }
   }
 
-  piece = quality.reliable_piece(batch.marks[64 + start..64 + cut], minimum)
+  piece = quality.reliable_piece(batch.marks()[start..cut], minimum)
   Piece { start: start + piece.start, end: start + piece.end }
 }
 

@@ -16,11 +16,11 @@ spec data Reach {
 
 spec fn Stretch.reach(self) -> Reach {
   Reach {
-    from: @from + min(@line.end + @line.break_size, 64),
-    to: @to + max(min(@line.end, 64), 0),
-    lines: @line.number + Int(@line.end + @line.break_size <= 64),
-    is_at_line: @line.end + @line.break_size <= 64,
-    is_in_break: @line.end < 64 < @line.end + @line.break_size,
+    from: @from + min(@line.end + @line.break_size, block_size),
+    to: @to + max(min(@line.end, block_size), 0),
+    lines: @line.number + Int(@line.end + @line.break_size <= block_size),
+    is_at_line: @line.end + @line.break_size <= block_size,
+    is_in_break: @line.end < block_size < @line.end + @line.break_size,
   }
 }
 
@@ -48,7 +48,7 @@ spec fn Line.break_at(self, lane: Int) -> u8 {
 }
 
 spec fn Stretch.has_its_masks(self) -> Bool {
-  1 <= @line.break_size <= 2 and @line.end + @line.break_size > 0 and every lane in 0..64 {
+  1 <= @line.break_size <= 2 and @line.end + @line.break_size > 0 and every lane in 0..block_size {
     (lane >= @line.end or @is_letter[lane] == 0xff)
       and (not @line.has_break_at(lane)
         or (@is_break[lane] == 0xff and @breaks[lane] == @line.break_at(lane)))
@@ -61,7 +61,7 @@ spec fn Stretch.accepts(self, lane: Int, letter: u8, mark: u8) -> Bool {
 }
 
 spec fn is_clear(faults: Block) -> Bool {
-  every lane in 0..64 { faults[lane] == 0 }
+  every lane in 0..block_size { faults[lane] == 0 }
 }
 
 spec fn Layout.is_whole(self) -> Bool {
@@ -114,9 +114,10 @@ proof fn copies_stretch(stretch: Stretch, so_far: Reach, text: [u8], before: [u8
   (from, to, line) = (so_far.from, so_far.to, stretch.line)
 
   require stretch.has_its_masks(), stretch.follows(so_far), so_far.is_copied(text, before)
-  require from + 64 <= text.size and to + 64 <= after.size
-  require after[..to] == before[..to] and after[to..to + 64] == text[from..from + 64]
-  require every at in from..from + 64 {
+  require from + block_size <= text.size and to + block_size <= after.size
+  require after[..to] == before[..to]
+    and after[to..to + block_size] == text[from..from + block_size]
+  require every at in from..from + block_size {
     (at - from >= line.end or not grammar.is_break(text[at]))
       and (not line.has_break_at(at - from) or text[at] == line.break_at(at - from))
   }
@@ -133,7 +134,7 @@ proof fn copies_stretch(stretch: Stretch, so_far: Reach, text: [u8], before: [u8
 proof fn copied_read_is_held(layout: Layout, text: [u8], letters: [u8], marks: [u8]) {
   all = reach(layout.stretches, layout.stretches.size)
 
-  require layout.is_whole(), layout.size + 64 <= text.size and text[layout.size] == '@'
+  require layout.is_whole(), layout.size + block_size <= text.size and text[layout.size] == '@'
   require text.load_le32(layout.plus_at) & layout.plus_mask == layout.plus_line
   require all.is_copied(text, letters) and grammar.are_letters(letters[..all.to])
   require all.is_copied(text[layout.marks_at..], marks) and grammar.are_marks(marks[..all.to])
