@@ -265,6 +265,7 @@ trait Collector {
 
   // Trims and counts the entry that the parser has just returned.
   add_entry(edit self, entry: Entry, parsing: Parser, edit trimming: Trimmer)
+    proved require if entry is :batch(_, text) { parsing.batch.is_from(text) }
 
   // It has what it had before, and then just what's due for `found`.
   spec has_added(self, before: Self, found: Found, followed: Rules) -> Bool
