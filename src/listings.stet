@@ -19,6 +19,8 @@ pub data Item {
   letters_kept: Size = 0,  // 0 if it's malformed or too short
 } where problem is none or letters_kept == 0
 
+// The memory that an Item takes, rounded up. Without it, reads that have no stem or text, such as
+// malformed ones, would never fill a listing.
 const item_bytes = 64
 
 pub type Listing {

@@ -2,10 +2,10 @@
 // but this keeps its place, so its work doesn't depend on how many pieces the record comes in.
 import ./grammar
 
-type Part = name | letters | marks
+type LineKind = name | letters | marks
 
 pub type Lookout {
-  part: Part = :name,  // what the present line is
+  line_kind: LineKind = :name,  // of the present line
   marks_due: Int = 0,
   line_start: Size = 0,
   line_end: Size = 0,   // as far as is known yet
@@ -46,13 +46,13 @@ pub fn Lookout.sees_end(edit self, text: [u8]) -> Bool {
     var end = line_end
     while end > @line_start and text[end - 1] == '\r' { end -= 1 }
     line = text[@line_start..end]
-    match @part {
-      :name => if line is ['@', _, ..] { @part = :letters } else { return true }
-      :letters => if line is ['+'] { @part = :marks } else { @marks_due += line.size }
+    match @line_kind {
+      :name => if line is ['@', _, ..] { @line_kind = :letters } else { return true }
+      :letters => if line is ['+'] { @line_kind = :marks } else { @marks_due += line.size }
       :marks => @marks_due -= line.size
     }
 
-    has_ended = if @part is :marks { @marks_due <= 0 } else { text[@next_line] == '@' }
+    has_ended = if @line_kind is :marks { @marks_due <= 0 } else { text[@next_line] == '@' }
     if has_ended { return true }
     @line_end = @next_line
     @line_start = @next_line
@@ -65,7 +65,7 @@ pub spec fn Lookout.is_right(self, input: [u8]) -> Bool {
     and (every at in @line_start..@line_end { input[at] != '\n' })
     and (@line_end == @next_line or input[@line_end] == '\n')
     and (every at in @line_end..@next_line { grammar.is_break(input[at]) })
-    and match @part {
+    and match @line_kind {
       :name => @line_start == 0 and @marks_due == 0
       :letters => {
         not grammar.is_end_or_name(input, @line_start)

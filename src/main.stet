@@ -29,13 +29,13 @@ data Options {
   adapter: List<adapters.Sequence>,  // an adapter to cut off, with all that follows it
   mismatches: u8 = 1,  // how many of a whole adapter's letters may differ
   min_overlap: trimmer.Length = 3,  // the shortest part of an adapter to cut off a read's end
-  cut_front: trimmer.LetterCount = 0,  // take this many letters off the front of every read
+  cut_front: trimmer.FrontLength = 0,  // take this many letters off the front of every read
   min_quality: quality.Quality = 20,  // cut letters below this quality off both ends
   min_length: trimmer.Length = 20,  // drop a read that's left with fewer letters
   max_read_bytes: parser.ByteLimit = 16_777_216,  // a read that takes more input is malformed
   mates: cli.FileOrDash?,  // the second read of each pair, in the same order as the first
   mate_adapter: List<adapters.Sequence>,  // an adapter to cut off second reads, in place of -a's
-  mate_cut_front: trimmer.LetterCount?,  // take this many off second reads, in place of -u's
+  mate_cut_front: trimmer.FrontLength?,  // take this many off second reads, in place of -u's
   mates_out: cli.File?,  // write second reads here, and not after their mates
   singles: cli.File?,  // keep a read here if its mate isn't kept
 }
@@ -62,7 +62,7 @@ Options is cli.Cli {
 fn Options.settings(
   self,
   sequences: [adapters.Sequence],
-  cut_front: trimmer.LetterCount,
+  cut_front: trimmer.FrontLength,
 ) -> Settings {
   Settings {
     // A whole adapter is always enough, even if it's shorter than --min-overlap.

@@ -66,11 +66,14 @@ fn list_both(
   second_settings: Settings,
   plan: Plan,
 ) {
+  // The pairing task is on core 0, so the inputs take the last cores. With only two, the second
+  // input shares the pairer's, and with one they both do.
   count = min(plan.core_count, 3)
+  (first_core, second_core) = (count - 1, max(count - 2, 0))
   cores.each(count, core => {
     _ = tasks.all(
-      () => if core == count - 1 { list_all(:first, first, first_settings, plan) },
-      () => if core == max(count - 2, 0) { list_all(:second, second, second_settings, plan) },
+      () => if core == first_core { list_all(:first, first, first_settings, plan) },
+      () => if core == second_core { list_all(:second, second, second_settings, plan) },
     )
   })
 }

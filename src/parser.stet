@@ -136,7 +136,7 @@ inline fn Parser.take_batch(edit self, window: [u8], edit at: Size) -> Entry? {
   if gathered == 0 { return none }
 
   line_number = @place.line_number
-  text = window[at..at + gathered + 64]
+  text = window[at..at + gathered + batches.text_margin]
   proof windows.leads_over_run(seen, at, line_number, @batch.run)
   prove @batch.originals(text, @batch.count) == @batch.run.map(wrapping => wrapping.original)
   prove @batch.numbered(text, @batch.count, line_number)

@@ -10,12 +10,12 @@ import ./quality { Quality }
 import ./records { Problem }
 import ./rules { Rules }
 import ./totals { Counts, Totals }
-import ./trimmer { Length, LetterCount, Trimmer }
+import ./trimmer { Length, FrontLength, Trimmer }
 import ./windows { Window }
 
 pub data Settings {
   wanted: List<Adapter>,
-  cut_front: LetterCount = 0,
+  cut_front: FrontLength = 0,
   min_quality: Quality,
   min_length: Length,
   max_read_bytes: ByteLimit,

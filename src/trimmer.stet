@@ -11,11 +11,11 @@ import ./rules { Rules }
 import ./totals { Counts, Totals }
 
 pub type Length = Int where it >= 1
-pub type LetterCount = Int where it >= 0
+pub type FrontLength = Int where it >= 0
 
 pub type Trimmer {
   matcher: Matcher,
-  cut_front: LetterCount,
+  cut_front: FrontLength,
   min_quality: Quality,
   min_length: Length,
   pub readonly totals: Totals,
@@ -40,7 +40,7 @@ pub spec fn Trimmer.rules(self) -> Rules {
 
 pub fn Trimmer.new(
   wanted: [Adapter],
-  cut_front: LetterCount,
+  cut_front: FrontLength,
   min_quality: Quality,
   min_length: Length,
 ) -> Trimmer {

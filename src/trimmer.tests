@@ -2,7 +2,7 @@ import random
 import ./parser { Parser }
 import ./samples
 
-fn sample_trimmer(cut_front: LetterCount = 0) -> Trimmer {
+fn sample_trimmer(cut_front: FrontLength = 0) -> Trimmer {
   Trimmer([Adapter { sequence: "AGATCG", mismatches: 1, min_overlap: 3 }], cut_front, 20, 3)
 }
 
