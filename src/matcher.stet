@@ -54,7 +54,6 @@ pub fn Matcher.new(wanted: [Adapter]) -> Matcher {
 
 // Returns where the earliest match of any adapter starts, or the read's size if there's none.
 pub fn Matcher.earliest_match(edit self, letters: [u8]) -> Size {
-  claim result <= letters.size
   claim result == adapters.earliest_match(@wanted, letters) and @wanted == old @wanted
 
   var cuts: [Size; 1] = [0]

@@ -10,7 +10,7 @@ import ./quality { Quality }
 import ./records { Problem }
 import ./rules { Rules }
 import ./totals { Counts, Totals }
-import ./trimmer { Length, FrontLength, Trimmer }
+import ./trimmer { FrontLength, Length, Trimmer }
 import ./windows { Window }
 
 pub data Settings {

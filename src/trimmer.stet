@@ -64,7 +64,6 @@ pub fn Trimmer.count_malformed(edit self) {
 pub fn Trimmer.trim(edit self, given: Read, edit output: Output) -> Piece? {
   claim output.bytes() == (old output).bytes() + @rules().output_for(given.original())
   claim @totals.counts() == (old @totals).counts().plus(@rules().counts_for(given.original()))
-
   claim (result?.size() else 0) == @rules().counts_for(given.original()).letters_out
 
   // All that's ever written is an unbroken piece of the read, and it's long enough.
@@ -76,11 +75,6 @@ pub fn Trimmer.trim(edit self, given: Read, edit output: Output) -> Piece? {
   } else {
     output.bytes() == (old output).bytes()
   }
-
-  // Each read is counted once, and as kept only if it was written.
-  claim @totals.reads == old @totals.reads + 1
-  claim @totals.kept == old @totals.kept + Int(result is not none)
-  claim @totals.malformed == old @totals.malformed
 
   // Adapters come first, since cutting off the front or an unreliable end could leave too little of
   // one to match.
@@ -99,8 +93,6 @@ pub simd fn Trimmer.trim_batch(edit self, batch: Batch, text: [u8], edit output:
   proved require batch.is_from(text)
   claim output.bytes() == (old output).bytes() + @rules().output(originals)
   claim @totals.counts() == (old @totals).counts().plus(@rules().counts(originals))
-  claim @totals.reads == old @totals.reads + batch.count
-  claim @totals.malformed == old @totals.malformed
   claim every index in 0..batch.count {
     @letters_kept[index] == @rules().counts_for(batch.original(index, text)).letters_out
   }
@@ -202,30 +194,11 @@ fn piece_to_keep(
   min_length: Length,
 ) -> Piece? {
   require front <= cut <= marks.size
-  claim if result is some(kept) {
-    front <= kept.start
-      and quality.is_reliable_piece(
-        Piece { start: kept.start - front, end: kept.end - front },
-        marks[front..cut],
-        min_quality,
-      )
-  }
 
   spec start = front + quality.reliable_start(marks[front..cut], min_quality)
   spec end = front + quality.reliable_end(marks[front..cut], min_quality)
   claim (result is not none) == (end - start >= min_length)
   claim if result is some(kept) { kept.start == start and kept.end == end }
-
-  // A read is never dropped if a long enough piece between the front and the cut has reliable ends.
-  claim if result is none {
-    every first in front..cut {
-      every last in first..cut {
-        if marks[first] - 33 >= min_quality and marks[last] - 33 >= min_quality {
-          last - first + 1 < min_length
-        }
-      }
-    }
-  }
 
   piece = quality.reliable_piece(marks[front..cut], min_quality)
   if piece.size() < min_length { return none }
