@@ -1,5 +1,12 @@
 # readtrim
-Cuts leftover adapters and unreliable ends off DNA reads. It streams a file or standard input, writes the trimmed reads to standard output, and prints totals on standard error.
+readtrim cleans the output of a DNA sequencer before scientists use it.
+
+A sequencer's output is a series of *reads*. Each read has a name, a string of DNA *letters*, and one quality *mark* for each letter, which is a character that says how sure the instrument was of it. A read's ends are often unreliable, and it may run on into an *adapter*, a known helper sequence that the lab attached to the sample's DNA. readtrim cuts off adapters and unreliable ends, and drops any read that's then too short.
+
+## Running it
+The program takes reads from a file or standard input, writes the trimmed reads to standard output, and prints totals on standard error. An input may be of any size, since only a little of it is held at a time.
+
+These commands, from the project's top folder, build it and trim one read whose letters and marks are each wrapped onto two lines. The read loses the adapter `AGATCG`, and its first letter too, since `#` is a poor mark.
 
     $ stet build -o tmp/readtrim
     $ printf '@one\nCCTTCC\nAGATCG\n+\n#IIIII\n@IIIII\n' | tmp/readtrim -a AGATCG -m 5
@@ -14,6 +21,8 @@ Cuts leftover adapters and unreliable ends off DNA reads. It streams a file or s
     with_adapter 1
     letters_in   12
     letters_out  5
+
+To trim a file, give its name after the options, and redirect standard output to a different file. These are the options.
 
 | Option | Default | Meaning |
 |-|-|-|
@@ -30,7 +39,7 @@ Cuts leftover adapters and unreliable ends off DNA reads. It streams a file or s
 | `--mates-out` | standard output | A file for the second reads of the pairs that are kept |
 | `--singles` | none | A file for reads that are kept without their mates |
 
-It exits with 0 if all went well, 1 if it finished but met malformed reads, 2 for a wrong option, unreadable input, a file that changed while it was read or is used twice, or inputs that are out of step, and 3 if it couldn't write its reads, warnings or totals.
+The program exits with 0 if all went well, 1 if it finished but met malformed reads, 2 for a wrong option, unreadable input, a file that changed while it was read or is used twice, or inputs that are out of step, and 3 if it couldn't write its reads, warnings or totals.
 
 If any two of the inputs, standard output, `--mates-out` and `--singles` are one regular file or one pipe, under whatever names, or would create one file, the run says `same file` and exits with 2 before it writes any read. A terminal, a socket or /dev/null may be shared. With `readtrim a > a` that's too late to save `a`, which the shell has already emptied.
 
@@ -47,8 +56,8 @@ A malformed read is left out, and reported with its line number. Reading goes on
 
 When a read loses its name line, the marks before it can look like its name. So an otherwise good read is malformed, with the reason `its name may be the marks of the read before`, if all of these hold:
 - The last read counted before it is malformed, is within `--max-read-bytes`, and has a name and a `+` line.
-- That read's marks, taken by its length, are all from `!` to `~`, and come to exactly as many as its letters at the end of a line.
-- That last line of marks is this read's name line.
+- Read's marks, taken by its length, are all from `!` to `~`, and come to exactly as many as its letters at the end of a line.
+- Last line of marks is this read's name line.
 
 ## Trimming
 1. The read is cut at the earliest position where any adapter matches, and the rest is thrown away. A match may have wrong letters, but not missing or extra ones. An N counts as wrong. An adapter that runs off the read's end gets its share of the allowance, rounded down: with `-k 2`, half of it may have one mismatch.
@@ -57,7 +66,28 @@ When a read loses its name line, the marks before it can look like its name. So 
 4. The read is kept if it's still long enough.
 
 ## Paired runs
-    $ tmp/readtrim -a AGATCG -A CTGTCT a.txt --mates b.txt --mates-out b.trimmed --singles singles.txt > a.trimmed
+An instrument may read each piece of DNA from both ends. The two reads are a *pair*, and each is the other's *mate*. They come in two files, in the same order, and have to stay in step.
+
+In this example, both reads of the pair `p` are kept. The second read of `q` is too short once its adapter is cut off, which leaves the first as a *single*.
+
+    $ printf '@p/1\nCCTTCCAGATCG\n+\nIIIIIIIIIIII\n@q/1\nGGTTGG\n+\nIIIIII\n' > tmp/a.txt
+    $ printf '@p/2\nGGAAGGCTGTCT\n+\nIIIIIIIIIIII\n@q/2\nAACTGTCT\n+\nIIIIIIII\n' > tmp/b.txt
+    $ tmp/readtrim -a AGATCG -A CTGTCT -m 5 tmp/a.txt --mates tmp/b.txt --mates-out tmp/b.trimmed --singles tmp/singles.txt > tmp/a.trimmed
+    total        4
+    kept         3
+    dropped      1
+    malformed    0
+    with_adapter 3
+    letters_in   38
+    letters_out  18
+    pairs        2
+    pairs_kept   1
+    singles      1
+    $ paste tmp/a.trimmed tmp/b.trimmed tmp/singles.txt
+    @p/1    @p/2    @q/1
+    CCTTCC  GGAAGG  GGTTGG
+    +       +       +
+    IIIIII  IIIIII  IIIIII
 
 The usual input has the first reads, and `--mates` has the second. Either may be a pipe, and one of them may be standard input (`-`). Each is parsed and trimmed as it would be alone, and the nth reads counted in the two, malformed or not, are the nth pair.
 - If both are well-formed and long enough, the first goes to standard output. The second follows it there, or goes to `--mates-out`.
@@ -70,27 +100,42 @@ Every output is in the order of the pairs, and so are the warnings. One about a 
 **Files.** `--mates-out` and `--singles` may be named pipes, but not `-`. A finished run creates or replaces their files, even with nothing to put in them, and a run that exits with 2 leaves them as they were.
 
 ## Limits
+The limits that an ordinary run may meet come first.
+
+### What trimming leaves or loses
+**The start of an adapter can be left.** If it's followed by a poor tail with too many mismatches, the tail is cut off as unreliable, and that start is written, however long it is. Adapters aren't looked for a second time.
+
+**A front that matches an adapter loses its read,** even with `--cut-front`, since adapters are looked for in the whole read. So don't give the primer itself to `-a` or `-A`.
+
+### Many adapters, and very large reads
+**Hundreds of adapters are slow,** well before `-k` nears 16 (see "Speed"). With 384 adapters of 33 letters, a million reads took 3 s at `-k 3`, 28 s at `-k 4`, and 13 s at `-k 5`.
+
+**A read over `--max-read-bytes` is damage,** and isn't skipped by its length. So if its marks are wrapped to look like whole reads, those are written. With a limit that's shorter than the names, many reads aren't counted at all.
+
+### Damaged input
+**One malformed read can stand for thousands.** A crash or an unfinished copy can leave a stretch of zero bytes in place of any number of reads. The run then reports a malformed read, with the reason `its name has a zero byte` if the zeros run from one name to a later one, but it doesn't guess how many were lost. Other damage can do the same: with a space at the end of every line, 100,000 reads counted as one. So don't take a small `malformed` for a small loss.
+
 **Some damage goes unnoticed.** The format has no stated length or checksum, so damage can leave exactly the text of a well-formed read, which is then trimmed and written. The rates are for random marks, wrapped at 60.
 - A letter, a mark or a name is changed into another valid one.
 - Marks are missing, and the reads that follow have just that many characters and no space in their names. They're taken for its marks, and are lost with no warning. Their text, first letters and all, may then be written as marks. This befell 1 in 700 reads of mixed lengths that had lost all of their marks.
 - There are extra marks, as when a line of letters is lost, and they start a line that begins with `@`. Only the extra ones are reported, and letters may be written with the wrong marks. This befell 1 in 500 reads that had lost a line.
 - A read's name line is lost, and the read before it is damaged too, is too large, or has marks that look like the start of a read. A fault is reported there, but the nameless read can still be written with a line of marks as its name. Where two reads in a row had lost their names, this befell 1 in 40. Where only one had, it befell none of 100,000.
 
-**One malformed read can stand for thousands.** A crash or an unfinished copy can leave a stretch of zero bytes in place of any number of reads. The run then reports a malformed read, with the reason `its name has a zero byte` if the zeros run from one name to a later one, but it doesn't guess how many were lost. So don't take a small `malformed` for a small loss.
-
 **A good read can be refused.** If the read before it lacks just as many marks as its name line has characters, and all of those could be marks, it's reported as malformed and isn't written.
-
-**The start of an adapter can be left.** If it's followed by a poor tail with too many mismatches, the tail is cut off as unreliable, and that start is written, however long it is. Adapters aren't looked for a second time.
-
-**A front that matches an adapter loses its read,** even with `--cut-front`, since adapters are looked for in the whole read. So don't give the primer itself to `-a` or `-A`.
-
-**A read over `--max-read-bytes` is damage,** and isn't skipped by its length. So if its marks are wrapped to look like whole reads, those are written. With a limit that's shorter than the names, many reads aren't counted at all.
 
 **Damage can put a paired run out of step,** and no way back is guessed. A read that has lost its name, for one, is often counted with the read before it, so its input is then a read short. The run stops at the first pair whose stems differ, which can be some way after the damage. Mates are checked only by their stems, so inputs whose reads share a stem can slip unnoticed.
 
+### Pipes in a paired run
 **Two pipes have to move together.** One program may write both inputs, if it's never more than about 1 MB ahead in either, or less with very short reads. One that reads both standard output and `--mates-out` always finishes, however the mates' lengths differ, if it opens both first, takes reads from them in turn, and never waits for more than the rest of the read whose turn it is. Otherwise it and the run can wait for each other forever. A pipe for `--singles` or standard error has to be read meanwhile too. Opening a named pipe is itself a wait: open standard output's first, since the shell doesn't start the run until then, and note that a run which is refused at its start never opens `--mates-out`.
 
 **A reader that waits for full blocks can hang the run,** if it reads both of those pipes, and even on a few hundred pairs. C's `fread` and Python's `read(32768)` wait like that. Take only what has arrived, as `getline`, `readline` and Python's `read1` do. If you can't change the reader, write both outputs to files and start it when the run has finished. Or leave out `--mates-out`, so that each second read follows its mate in one stream, which can be read in any way.
+
+### Files that are shared or changed
+**Standard error isn't checked for sharing.** So `--singles log 2> log` loses the warnings and the totals, and the run exits as if they'd been written.
+
+**Two runs at once may share an output file.** Both finish as usual, and the later one to finish replaces the other's reads. If that file is `--mates-out`, the other run's first reads are left beside the wrong mates.
+
+**A change that keeps a file's size and modification time isn't noticed,** so a run can succeed although its input changed while it was read.
 
 **Two new outputs whose names differ only in case** aren't known to be the same file on a disk that ignores case.
 
@@ -126,8 +171,21 @@ With reads at and over the default limit in both inputs, a paired run took up to
 
 From pipes, long reads took up to three times as long as from files, and the time grew in step with their length. On one core, a pair of 60 million letters each took 0.7 s, and one of 480 million took 5.8 s. Eight pairs of 4 million letters, one to a line, took 3.3 s, against 1.9 s from files.
 
+## The code
+Most modules in src/ are code that runs:
+- main.stet reads the options. runs.stet carries out a run without mates, with parts.stet and turns.stet. paired_runs.stet carries out a paired one, with listings.stet, lookouts.stet, trays.stet, pairs.stet and destinations.stet.
+- Both kinds of run use inputs.stet, same_files.stet and messages.stet, and hand their bytes to stream.stet.
+- stream.stet finds the reads with parser.stet, which uses records.stet, batches.stet and layouts.stet. It trims them with trimmer.stet, which uses matcher.stet, sieves.stet and quality.stet.
+- adapters.stet, reads.stet, outputs.stet and totals.stet have the types that those share.
+
+The others never run, and only describe the right answer. grammar.stet, rules.stet and pairings.stet state the format, the trimming and the pairing. outcomes.stet, windows.stet, wrappings.stet, zeros.stet and src/proofs/ build on them for the proofs.
+
+Only tests run the slow models, which are src/plain.tests, `Model` in src/command/model.tests and `plain_earliest_match` in adapters.stet. The descriptions and the models are kept apart from the code that they check, so that one slip can't change both.
+
+A module's tests are beside it, those of the whole command are in src/command/, and the scripts in test/ try the built program. `stet prove --thorough` checks the proofs, and `stet test --thorough --scripts` runs all of the tests, for which it needs python3.
+
 ## What's proved
-The proofs suppose that nothing fails to be read or written, and that the input doesn't change meanwhile. They don't show that a run finishes, or that each option reaches the right input, as with `-u` and `-U`, or `-a` and `-A`. Indexes and sums that aren't proved safe are checked at run time.
+What's proved holds for every input, and what's only tested was checked on some. The proofs suppose that nothing fails to be read or written, and that the input doesn't change meanwhile. They don't show that a run finishes, or that each option reaches the right input, as with `-u` and `-U`, or `-a` and `-A`. Indexes and sums that aren't proved safe are checked at run time.
 
 **One input.** src/grammar.stet says which reads an input holds, damaged or not, and src/rules.stet says what becomes of each. The code is proved to follow both:
 - Each read is taken once and in order, with its own name, letters and marks. Each malformed one gets the right line number and reason.
@@ -158,16 +216,17 @@ Trimming and pairing are proved separately. Reading the two inputs, passing thei
 **Memory.** It's proved that at most `--max-read-bytes` and one more byte are needed to judge a read, and that a run without `--mates` passes its warnings on at most 4,096 at a time. A run's memory as a whole is only tested.
 
 ## What's only tested
-- How options become settings, the printing of warnings and totals, and the exit codes. Of those, it's proved only that a run doesn't exit with 0 or 1 if printing its totals failed.
-- That a run finishes, and doesn't panic.
-- That a run fails if its file changes meanwhile, and says so, even if the file shrank.
-- That a file gives the same on any number of cores as a pipe does.
-- That memory as a whole doesn't grow with the input. With a limit of 512 KB for a read, hostile inputs of 4 MB are trimmed in parts within 2 MB, on one core and without printing.
-- That a paired run's memory doesn't grow with its inputs. With a limit of 64 KB for a read, hostile inputs of 2 MB are trimmed and paired within 1 MB, on one core and without printing.
-- That a paired run gives the same on any number of cores, and doesn't get stuck when one program writes or reads two of its pipes as "Limits" allows.
-- That a paired run on long reads takes at most a few times as much work from pipes as from files.
-- That a file or pipe which is used twice is refused, and that output files are replaced by a finished run and left alone by one that exits with 2, even on a failing disk.
-- That ordinary reads take the fast paths: batches are gathered, the sieve rules out most starts, and each part is used in its turn.
-- The whole command, against a plain version (src/plain.tests) on generated runs with damage, paired or not, and on a million reads and the largest read.
+Tests check the following, and no proof does.
+- Options become the right settings, and the warnings, the totals and the exit code come out as described. Of that, it's proved only that a run doesn't exit with 0 or 1 if printing its totals failed.
+- A run finishes, and doesn't panic.
+- A run fails if its file changes meanwhile, and says so, even if the file shrank.
+- A file gives the same on any number of cores as a pipe does.
+- Memory as a whole doesn't grow with the input. With a limit of 512 KB for a read, hostile inputs of 4 MB are trimmed in parts within 2 MB, on one core and without printing.
+- A paired run's memory doesn't grow with its inputs. With a limit of 64 KB for a read, hostile inputs of 2 MB are trimmed and paired within 1 MB, on one core and without printing.
+- A paired run gives the same on any number of cores, and doesn't get stuck when one program writes or reads two of its pipes as "Limits" allows.
+- A paired run on long reads takes at most a few times as much work from pipes as from files.
+- A file or pipe which is used twice is refused, and that output files are replaced by a finished run and left alone by one that exits with 2, even on a failing disk.
+- Ordinary reads take the fast paths: batches are gathered, the sieve rules out most starts, and each part is used in its turn.
+- The whole command agrees with a plain version (src/plain.tests) on generated runs with damage, paired or not. It also gives the right answer for a million reads and the largest read.
 
 Speed, and the memory of the built program, were measured by hand.
