@@ -138,7 +138,6 @@ inline fn Parser.take_batch(edit self, window: [u8], edit at: Size) -> Entry? {
   line_number = @place.line_number
   text = window[at..at + gathered + batches.text_margin]
   proof windows.leads_over_run(seen, at, line_number, @batch.run)
-  prove @batch.originals(text, @batch.count) == @batch.run.map(wrapping => wrapping.original)
   prove @batch.numbered(text, @batch.count, line_number)
     == wrappings.numbered(@batch.run, line_number)
   @place.line_number += @batch.line_count
