@@ -185,7 +185,7 @@ Only tests run the slow models, which are src/plain.tests, `Model` in src/comman
 A module's tests are beside it, those of the whole command are in src/command/, and the scripts in test/ try the built program. `stet prove --thorough` checks the proofs, and `stet test --thorough --scripts` runs all of the tests, for which it needs python3.
 
 ## What's proved
-What's proved holds for every input, and what's only tested was checked on some. The proofs suppose that nothing fails to be read or written, and that the input doesn't change meanwhile. They don't show that a run finishes, or that each option reaches the right input, as with `-u` and `-U`, or `-a` and `-A`. Indexes and sums that aren't proved safe are checked at run time.
+A proof covers all of the inputs that it speaks of, while a test tries only some. The proofs suppose that nothing fails to be read or written, and that the input doesn't change meanwhile. They don't show that a run finishes, or that each option reaches the right input, as with `-u` and `-U`, or `-a` and `-A`. Indexes and sums that aren't proved safe are checked at run time.
 
 **One input.** src/grammar.stet says which reads an input holds, damaged or not, and src/rules.stet says what becomes of each. The code is proved to follow both:
 - Each read is taken once and in order, with its own name, letters and marks. Each malformed one gets the right line number and reason.
