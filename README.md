@@ -56,8 +56,8 @@ A malformed read is left out, and reported with its line number. Reading goes on
 
 When a read loses its name line, the marks before it can look like its name. So an otherwise good read is malformed, with the reason `its name may be the marks of the read before`, if all of these hold:
 - The last read counted before it is malformed, is within `--max-read-bytes`, and has a name and a `+` line.
-- Read's marks, taken by its length, are all from `!` to `~`, and come to exactly as many as its letters at the end of a line.
-- Last line of marks is this read's name line.
+- That earlier read's marks, taken by its length from the lines after its `+`, are all from `!` to `~`, and come to exactly as many as its letters at the end of a line.
+- The last line of that earlier read's marks is the name line of the otherwise good read.
 
 ## Trimming
 1. The read is cut at the earliest position where any adapter matches, and the rest is thrown away. A match may have wrong letters, but not missing or extra ones. An N counts as wrong. An adapter that runs off the read's end gets its share of the allowance, rounded down: with `-k 2`, half of it may have one mismatch.
