@@ -225,7 +225,7 @@ Tests check the following, and no proof does.
 - A paired run's memory doesn't grow with its inputs. With a limit of 64 KB for a read, hostile inputs of 2 MB are trimmed and paired within 1 MB, on one core and without printing.
 - A paired run gives the same on any number of cores, and doesn't get stuck when one program writes or reads two of its pipes as "Limits" allows.
 - A paired run on long reads takes at most a few times as much work from pipes as from files.
-- A file or pipe which is used twice is refused, and that output files are replaced by a finished run and left alone by one that exits with 2, even on a failing disk.
+- A file or pipe which is used twice is refused. Output files are replaced by a finished run and left alone by one that exits with 2, even on a failing disk.
 - Ordinary reads take the fast paths: batches are gathered, the sieve rules out most starts, and each part is used in its turn.
 - The whole command agrees with a plain version (src/plain.tests) on generated runs with damage, paired or not. It also gives the right answer for a million reads and the largest read.
 
